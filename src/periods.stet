@@ -1,0 +1,34 @@
+// Geological time. The game's clock counts ticks from the start of the Permian.
+
+pub const ticks_per_million_years = 2
+
+// `began` is in millions of years ago. `mark` stands for the herd's shape, and for its fossils.
+pub table Period | title: Str   | began: Int | creature: Str | mark: Str {
+  permian        | "Permian"    | 299        | "Sailback"    | "▲"
+  triassic       | "Triassic"   | 252        | "Tusker"      | "▼"
+  jurassic       | "Jurassic"   | 201        | "Longneck"    | "Γ"
+  cretaceous     | "Cretaceous" | 145        | "Hornface"    | "Ψ"
+  paleogene      | "Paleogene"  | 66         | "Domeshell"   | "●"
+}
+
+// The Paleogene ended 23 million years ago.
+pub const last_tick = (299 - 23) * ticks_per_million_years
+
+pub type Tick = Int where 0 <= it <= last_tick
+
+pub fn million_years_ago(tick: Tick) -> Int {
+  Period.permian.began - tick / ticks_per_million_years
+}
+
+pub fn period_at(tick: Tick) -> Period {
+  var current = Period.permian
+  for period in Period.all {
+    if million_years_ago(tick) <= period.began { current = period }
+  }
+
+  current
+}
+
+expect period_at(0) == :permian and million_years_ago(0) == 299
+expect period_at(93) == :permian and period_at(94) == :triassic
+expect period_at(last_tick) == :paleogene and million_years_ago(last_tick) == 23
