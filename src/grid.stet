@@ -1,0 +1,68 @@
+// The map's square tiles. x grows to the east, and y to the south.
+
+pub const columns = 30
+pub const rows = 21
+
+// A tile, or a shift from one tile to another.
+pub data Point { x: Int, y: Int }
+
+pub const no_shift = Point { x: 0, y: 0 }
+
+pub table Direction | shift: Point {
+  north             | Point { x: 0, y: -1 }
+  east              | Point { x: 1, y: 0 }
+  south             | Point { x: 0, y: 1 }
+  west              | Point { x: -1, y: 0 }
+}
+
+pub fn Point.plus(self, shift: Point) -> Point { Point { x: @x + shift.x, y: @y + shift.y } }
+
+pub fn Point.minus(self, other: Point) -> Point { Point { x: @x - other.x, y: @y - other.y } }
+
+pub fn Point.steps_to(self, other: Point) -> Int { (@x - other.x).abs() + (@y - other.y).abs() }
+
+pub fn Point.is_on_map(self) -> Bool { 0 <= @x < columns and 0 <= @y < rows }
+
+pub fn all_points() -> List<Point> {
+  List.filled_by(columns * rows, at => Point { x: at % columns, y: at / columns })
+}
+
+// The tile nearest to the middle of these.
+pub fn middle_of(tiles: [Point]) -> Point {
+  tiles.min_by(tile => tiles.sum(other => tile.steps_to(other))) else panic("there are no tiles")
+}
+
+// A value, or none, for each tile of the map.
+pub type Layer<T> { cells: List<T?> }
+
+pub fn Layer.new<T: Copy>() -> Layer<T> { Layer { cells: List.filled(columns * rows, none) } }
+
+pub fn Layer.get<T: Copy>(self, at: Point) -> T? {
+  if at.is_on_map() { @cells[at.y * columns + at.x] } else { none }
+}
+
+pub fn Layer.put(edit self, at: Point, take value: T) {
+  require at.is_on_map()
+
+  @cells[at.y * columns + at.x] = value
+}
+
+// The tiles that can be walked to from `start` without leaving the open ones.
+pub fn reachable(start: Point, is_open: fn(Point) -> Bool) -> Set<Point> {
+  var seen = Set.of([start]), waiting: List<Point> = [start]
+  while waiting.pop() is some(tile) {
+    for direction in Direction.all {
+      next = tile.plus(direction.shift)
+      if is_open(next) and not seen.has(next) {
+        _ = seen.add(next)
+        waiting.push(next)
+      }
+    }
+  }
+
+  seen
+}
+
+expect reachable(no_shift, tile => tile.steps_to(no_shift) <= 1).size == 5
+expect reachable(no_shift, tile => tile == Point { x: 1, y: 1 }).size == 1
+expect Layer.new<Int>().get(Point { x: -1, y: 1 }) is none
