@@ -1,0 +1,86 @@
+// How the plates move. One after another they set off for the edge of the map, a tile at a time.
+import random { Rng }
+import ./grid { Layer, Point }
+import ./pangaea { Pangaea, Plate }
+import ./periods { Tick, last_tick }
+
+const first_departure = 6
+const ticks_between_departures = 42
+const ticks_per_shift = 24
+
+// For each tick, how far each plate is from where it began.
+pub type Drift { shifts: List<List<Point>> }
+
+pub fn Drift.shift(self, plate: Size, tick: Tick) -> Point { @shifts[tick][plate] }
+
+// The tile where a spot on a plate is at this tick.
+pub fn Drift.locate(self, plate: Size, spot: Point, tick: Tick) -> Point {
+  spot.plus(@shift(plate, tick))
+}
+
+pub fn plan(map: Pangaea, edit rng: Rng) -> Drift {
+  goals = map.plates.map(plate => goal_of(plate))
+  var leavers =
+    List.filled_by(goals.size, plate => plate).filter(plate => goals[plate] != grid.no_shift)
+  rng.shuffle(edit leavers)
+
+  var now = List.filled(goals.size, grid.no_shift), shifts = List<List<Point>>()
+  for tick in 0..=last_tick {
+    for turn, plate in leavers {
+      since = tick - first_departure - turn * ticks_between_departures
+      if since < 0 or since % ticks_per_shift != 0 { continue }
+      options = shifts_toward(now[plate], goals[plate])
+      if options.first_where(shift => has_room(map, now, plate, shift)) is some(shift) {
+        now[plate] = shift
+      }
+    }
+
+    shifts.push(now)
+  }
+
+  Drift { shifts }
+}
+
+// The shift that takes a plate straight out from the map's center, as far as it fits. A plate in
+// the middle stays where it is.
+fn goal_of(plate: Plate) -> Point {
+  center = Point { x: grid.columns / 2, y: grid.rows / 2 }
+  if plate.spots.has(center) { return grid.no_shift }
+
+  outward = grid.middle_of(plate.spots).minus(center)
+  Point {
+    x: farthest(outward.x, x => fits_on_map(plate, Point { x, y: 0 })),
+    y: farthest(outward.y, y => fits_on_map(plate, Point { x: 0, y })),
+  }
+}
+
+// Goes from 0 toward `wanted` for as long as it fits.
+fn farthest(wanted: Int, fits: fn(Int) -> Bool) -> Int {
+  var reached = 0
+  while reached != wanted and fits(reached + wanted.sign()) { reached += wanted.sign() }
+  reached
+}
+
+fn fits_on_map(plate: Plate, shift: Point) -> Bool {
+  plate.spots.all(spot => spot.plus(shift).is_on_map())
+}
+
+// The shifts that are one tile nearer the goal, with the one that keeps the straighter course
+// first.
+fn shifts_toward(now: Point, goal: Point) -> List<Point> {
+  left = goal.minus(now)
+  options = [Point { ..now, x: now.x + left.x.sign() }, Point { ..now, y: now.y + left.y.sign() }]
+  options
+    .filter(shift => shift != now)
+    .sorted_by(shift => (shift.x * goal.y - shift.y * goal.x).abs())
+}
+
+fn has_room(map: Pangaea, shifts: [Point], mover: Size, shift: Point) -> Bool {
+  var others = Layer.new<Size>()
+  for number, plate in map.plates {
+    if number == mover { continue }
+    for spot in plate.spots { others.put(spot.plus(shifts[number]), number) }
+  }
+
+  map.plates[mover].spots.all(spot => others.get(spot.plus(shift)) is none)
+}
