@@ -1,7 +1,7 @@
 // How the plates move. One after another they set off for the edge of the map, a tile at a time.
 import random { Rng }
 import ./grid { Layer, Point }
-import ./pangaea { Pangaea, Plate }
+import ./pangaea { Pangaea, Plate, Rift, Seam }
 import ./periods { Tick, last_tick }
 
 const first_departure = 6
@@ -16,6 +16,19 @@ pub fn Drift.shift(self, plate: Size, tick: Tick) -> Point { @shifts[tick][plate
 // The tile where a spot on a plate is at this tick.
 pub fn Drift.locate(self, plate: Size, spot: Point, tick: Tick) -> Point {
   spot.plus(@shift(plate, tick))
+}
+
+// The tiles from one side of a seam to the other. The first and the last are on the rift's plates.
+pub fn Drift.stretch(self, rift: Rift, seam: Seam, tick: Tick) -> List<Point> {
+  grid.path(
+    @locate(rift.coasts[0].plate, seam.0, tick),
+    @locate(rift.coasts[1].plate, seam.1, tick),
+  )
+}
+
+// How far a rift's plates have moved from each other.
+pub fn Drift.gap(self, rift: Rift, tick: Tick) -> Int {
+  @shift(rift.coasts[0].plate, tick).steps_to(@shift(rift.coasts[1].plate, tick))
 }
 
 pub fn plan(map: Pangaea, edit rng: Rng) -> Drift {

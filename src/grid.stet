@@ -32,6 +32,24 @@ pub fn middle_of(tiles: [Point]) -> Point {
   tiles.min_by(tile => tiles.sum(other => tile.steps_to(other))) else panic("there are no tiles")
 }
 
+// A walk from one tile to another, as straight as steps allow. It includes both ends.
+pub fn path(from: Point, to: Point) -> List<Point> {
+  whole = to.minus(from)
+  var tiles: List<Point> = [from], at = from
+  while at != to {
+    done = at.minus(from)
+    if (2 * done.x.abs() + 1) * whole.y.abs() < (2 * done.y.abs() + 1) * whole.x.abs() {
+      at.x += whole.x.sign()
+    } else {
+      at.y += whole.y.sign()
+    }
+
+    tiles.push(at)
+  }
+
+  tiles
+}
+
 // A value, or none, for each tile of the map.
 pub type Layer<T> { cells: List<T?> }
 
@@ -66,3 +84,10 @@ pub fn reachable(start: Point, is_open: fn(Point) -> Bool) -> Set<Point> {
 expect reachable(no_shift, tile => tile.steps_to(no_shift) <= 1).size == 5
 expect reachable(no_shift, tile => tile == Point { x: 1, y: 1 }).size == 1
 expect Layer.new<Int>().get(Point { x: -1, y: 1 }) is none
+
+test "a path takes the fewest steps, one at a time" (x: i8, y: i8) {
+  to = Point { x, y }
+  tiles = path(no_shift, to)
+  expect tiles.size == no_shift.steps_to(to) + 1 and tiles.last() == to
+  for at in 1..tiles.size { expect tiles[at - 1].steps_to(tiles[at]) == 1 }
+}

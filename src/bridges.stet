@@ -1,0 +1,62 @@
+// Land bridges. As a rift widens, each of its seams stretches into a strip of low ground. The sea
+// takes the outer strips first, so the bridge narrows until it's gone.
+import random { Rng }
+import ./drift { Drift }
+import ./pangaea { Pangaea, Rift }
+import ./periods { last_tick }
+
+// How long a bridge lasts once its rift has opened, in ticks.
+const shortest_life = 110
+const longest_life = 220
+const ticks_between_strips = 20
+
+// Every bridge is gone by the end of the Cretaceous.
+const latest_sinking = 466
+
+// `sinks` has the tick at which each seam's strip goes under.
+pub data Bridge { opens: Int, sinks: List<Int> }
+
+pub fn Bridge.gone_at(self) -> Int { @sinks.max() else panic("a rift has no seams") }
+
+// Returns none if the rift's plates stay too close for the sea to come between them in time.
+pub fn plan(map: Pangaea, motion: Drift, rift: Rift, edit rng: Rng) -> Bridge? {
+  opens = try opening(motion, rift)
+  lived = opens + rng.between(shortest_life, longest_life)
+  gone = max(lived, last_contact(map, motion, rift) + ticks_between_strips)
+  if gone > latest_sinking { return none }
+
+  spine = rng.between(1, rift.seams.size - 2)
+  sinks = List.filled_by(rift.seams.size, seam => {
+    max(gone - (seam - spine).abs() * ticks_between_strips, opens + ticks_between_strips)
+  })
+
+  Bridge { opens, sinks }
+}
+
+fn opening(motion: Drift, rift: Rift) -> Int? {
+  for tick in 0..=last_tick {
+    if motion.gap(rift, tick) > 0 { return tick }
+  }
+
+  none
+}
+
+// The last tick at which the herd could step straight from one of the rift's plates to the other.
+fn last_contact(map: Pangaea, motion: Drift, rift: Rift) -> Int {
+  near = rift.coasts[0].plate
+  far = rift.coasts[1].plate
+  for tick in reverse 0..=last_tick {
+    apart = motion.shift(far, tick).minus(motion.shift(near, tick))
+    is_as_before =
+      tick < last_tick and apart == motion.shift(far, tick + 1).minus(motion.shift(near, tick + 1))
+    if is_as_before { continue }
+
+    touches = map.plates[far].spots.any(spot => {
+      map.plates[near].spots.any(other => spot.plus(apart).steps_to(other) == 1)
+    })
+
+    if touches { return tick }
+  }
+
+  panic("a rift's plates touch at the start")
+}

@@ -1,0 +1,47 @@
+// A world's whole history, which a seed settles before the game begins.
+import random
+import ./bridges { Bridge }
+import ./drift { Drift }
+import ./grid { Layer, Point }
+import ./pangaea { Pangaea }
+import ./periods { Tick }
+
+// There's a bridge for each of the map's rifts.
+pub data World { map: Pangaea, motion: Drift, bridges: List<Bridge> }
+
+pub type Ground = plate(number: Size, spot: Point) | bridge(sinks: Int)
+
+// The dry land at one tick. A tile that has none is sea.
+pub type Terrain = Layer<Ground>
+
+pub fn World.new(seed: Int) -> World {
+  var rng = random.new(seed)
+  loop {
+    map = pangaea.generate(edit rng)
+    motion = drift.plan(map, edit rng)
+    spans = map.rifts.filter_map(rift => bridges.plan(map, motion, rift, edit rng))
+    if spans.size == map.rifts.size { return World { map, motion, bridges: spans } }
+  }
+}
+
+pub fn World.terrain(self, tick: Tick) -> Terrain {
+  var terrain = Layer.new<Ground>()
+  for number, rift in @map.rifts {
+    for at, sinks in @bridges[number].sinks {
+      if tick >= sinks { continue }
+      for tile in @motion.stretch(rift, rift.seams[at], tick) {
+        // Where strips overlap, the tile lasts as long as the last of them.
+        if terrain.get(tile) is some(:bridge(later)) and later > sinks { continue }
+        terrain.put(tile, :bridge(sinks))
+      }
+    }
+  }
+
+  for number, plate in @map.plates {
+    for spot in plate.spots {
+      terrain.put(@motion.locate(number, spot, tick), :plate(number, spot))
+    }
+  }
+
+  terrain
+}
