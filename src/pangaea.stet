@@ -35,6 +35,11 @@ pub data Pangaea { plates: List<Plate>, rifts: List<Rift> }
 // Coasts are numbered rift by rift, so that rift r has coasts 2r and 2r + 1.
 pub fn Pangaea.coast(self, number: Size) -> read Coast { @rifts[number / 2].coasts[number % 2] }
 
+// The coast on the other side of the same rift.
+pub fn coast_across(number: Size) -> Size {
+  if number % 2 == 0 { number + 1 } else { number - 1 }
+}
+
 pub fn Pangaea.coast_at(self, spot: Point) -> Size? {
   for number in 0..2 * @rifts.size {
     if @coast(number).spots.has(spot) { return number }

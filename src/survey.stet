@@ -1,0 +1,50 @@
+// Counts the beds on each coast for the geologist, and then marks the answer against the true map.
+import arrays
+import ./fossils { Bed }
+import ./geologist { Counts, Partners }
+import ./pangaea { Coast, Pangaea }
+
+pub type Verdict = rejoined | misjoined | tied | unmatched
+
+// Both lists have an item for each coast.
+pub type Survey { pub readonly counts: List<Counts>, pub readonly partners: Partners }
+  // Nothing but the counts has a say in the joins.
+  claim @partners == geologist.join_coasts(@counts)
+
+pub fn Survey.new(map: Pangaea, beds: [Bed]) -> Survey {
+  counts = List.filled_by(2 * map.rifts.size, number => count_beds(map.coast(number), beds))
+  Survey { counts, partners: geologist.join_coasts(counts) }
+}
+
+fn count_beds(coast: Coast, beds: [Bed]) -> Counts {
+  arrays.map([0, 1, 2, 3, 4], period => {
+    beds.count(bed => {
+      Int(bed.period) == period and bed.plate == coast.plate and coast.spots.has(bed.spot)
+    })
+  })
+}
+
+pub fn Survey.verdict(self, coast: Size) -> Verdict {
+  require coast < @partners.size
+
+  match @partners[coast] {
+    some(partner) if partner == pangaea.coast_across(coast) => :rejoined
+    some(_) => :misjoined
+    none if geologist.is_tied(@counts, @partners, coast) => :tied
+    none => :unmatched
+  }
+}
+
+// A point for each coast that's joined to the other side of its own rift.
+pub fn Survey.score(self) -> Int {
+  claim result == range_list(0, @partners.size).count(coast => {
+    @partners[coast] is some(partner) and partner / 2 == coast / 2
+  })
+
+  var points = 0
+  for coast in 0..@partners.size {
+    if @verdict(coast) is :rejoined { points += 1 }
+  }
+
+  points
+}
