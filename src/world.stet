@@ -45,3 +45,11 @@ pub fn World.terrain(self, tick: Tick) -> Terrain {
 
   terrain
 }
+
+// Where the ground under a tile has got to at this tick, given the terrain of the tick before.
+pub fn World.carry(self, before: Terrain, tile: Point, tick: Tick) -> Point {
+  match before.get(tile) {
+    some(:plate(number, spot)) => @motion.locate(number, spot, tick)
+    some(:bridge(_)) | none => tile
+  }
+}

@@ -1,0 +1,141 @@
+// One run through the ages: the clock, the herd, and the beds that it leaves.
+import ./fossils { Bed, Record }
+import ./grid { Direction, Point }
+import ./herd { Herd }
+import ./periods { Period, Tick, last_tick }
+import ./survey { Survey }
+import ./world { Terrain, World }
+
+// What things cost, in ticks. A step costs one.
+pub const ticks_to_leave_bed = 6
+pub const ticks_to_get_ashore = 10
+
+pub type Action = wait | walk(Direction) | leave_bed
+
+// The latest thing that's worth telling the player.
+pub type News =
+  | period_began(Period)
+  | broke_away(plate: Size)
+  | bridge_sank(rift: Size)
+  | swept_ashore
+  | bed_left(coast: Size?)
+  | sea_in_the_way
+  | bed_already_here
+  | ground_wont_last
+
+// `busy_for` is how many more ticks the herd has to stand still.
+pub type Game {
+  pub readonly earth: Frozen<World>,
+  pub readonly tick: Tick = 0,
+  pub readonly terrain: Terrain,
+  pub readonly herd: Herd,
+  pub readonly record: Record,
+  pub readonly busy_for: Size = 0,
+  pub readonly news: News = :period_began(:permian),
+}
+  // Nothing that the player or the ages do changes a bed's plate, spot or period.
+  claim every method { fossils.keeps_beds(old @record.beds, @record.beds) }
+
+  // The leader is never in the sea.
+  claim @terrain.get(@herd.leader) is not none
+
+pub fn Game.new(seed: Int) -> Game {
+  earth = World.new(seed)
+  terrain = earth.terrain(0)
+  start = grid.middle_of(earth.map.plates.flat_map(plate => plate.spots))
+  if terrain.get(start) is none { panic("the supercontinent has no ground in its middle") }
+  Game { earth: Frozen.of(earth), terrain, herd: Herd.new(start), record: Record.new() }
+}
+
+pub fn Game.period(self) -> Period { periods.period_at(@tick) }
+
+pub fn Game.is_over(self) -> Bool { @tick == last_tick }
+
+pub fn Game.survey(self) -> Survey { Survey.new(@earth.map, @record.beds) }
+
+// The coast that the leader is standing on.
+pub fn Game.coast_underfoot(self) -> Size? {
+  if @terrain.get(@herd.leader) is some(:plate(_, spot)) { @earth.map.coast_at(spot) } else { none }
+}
+
+// A busy herd finishes what it's doing first, so an early key is neither lost nor a shortcut.
+pub fn Game.act(edit self, action: Action) {
+  if action is not :wait {
+    while @busy_for > 0 and not @is_over() { @pass_tick() }
+  }
+
+  if @is_over() { return }
+  match action {
+    :wait => @pass_tick()
+    :walk(direction) => @walk(direction)
+    :leave_bed => @leave_bed()
+  }
+}
+
+pub fn Game.wait_to_the_end(edit self) {
+  while not @is_over() { @pass_tick() }
+}
+
+fn Game.walk(edit self, direction: Direction) {
+  tile = @herd.leader.plus(direction.shift)
+  if @terrain.get(tile) is none {
+    @news = :sea_in_the_way
+    return
+  }
+
+  @herd.walk_to(tile)
+
+  // A refusal is out of date once the herd has moved on.
+  if @news is :sea_in_the_way | :bed_already_here | :ground_wont_last {
+    @news = :period_began(@period())
+  }
+
+  @pass_tick()
+}
+
+fn Game.leave_bed(edit self) {
+  some(:plate(plate, spot)) = @terrain.get(@herd.leader) else {
+    @news = :ground_wont_last
+    return
+  }
+
+  if @record.add(Bed { plate, spot, period: @period() }) {
+    @busy_for = ticks_to_leave_bed
+    @news = :bed_left(@coast_underfoot())
+  } else {
+    @news = :bed_already_here
+  }
+}
+
+fn Game.pass_tick(edit self) {
+  require @tick < last_tick
+
+  @tick += 1
+  if @busy_for > 0 { @busy_for -= 1 }
+  if news_at(@earth.value, @tick) is some(news) { @news = news }
+  if @terrain.get(@herd.leader) is some(:bridge(sinks)) and sinks == @tick {
+    @busy_for = ticks_to_get_ashore
+    @news = :swept_ashore
+  }
+
+  after = @earth.terrain(@tick)
+  @herd.ride(@earth.value, @tick, @terrain, after)
+  @terrain = after
+}
+
+fn news_at(earth: World, tick: Tick) -> News? {
+  require tick > 0
+
+  period = periods.period_at(tick)
+  if period != periods.period_at(tick - 1) { return :period_began(period) }
+  if earth.bridges.find_where(bridge => bridge.gone_at() == tick) is some(rift) {
+    return :bridge_sank(rift)
+  }
+
+  for plate in 0..earth.map.plates.size {
+    was_still = earth.motion.shift(plate, tick - 1) == grid.no_shift
+    if was_still and earth.motion.shift(plate, tick) != grid.no_shift { return :broke_away(plate) }
+  }
+
+  none
+}

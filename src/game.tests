@@ -1,0 +1,97 @@
+import random
+
+fn Game.wait_until(edit self, tick: Int) {
+  while @tick < tick { @act(:wait) }
+}
+
+fn Game.put_herd_on(edit self, is_wanted: fn(world.Ground) -> Bool) {
+  tile = grid.all_points().first_where(at => @terrain.get(at) is some(ground) and is_wanted(ground))
+  @herd = Herd.new(tile else panic("there's no such ground"))
+}
+
+test "a step takes a tick, and the followers walk in the leader's tracks" {
+  var game = Game.new(1)
+  start = game.herd.leader
+  game.act(:walk(:west))
+  game.act(:walk(:north))
+  expect game.tick == 2 and game.herd.faces_west
+  expect game.herd.leader == Point { x: start.x - 1, y: start.y - 1 }
+  expect game.herd.followers == [Point { ..start, x: start.x - 1 }, start, start]
+}
+
+test "the herd won't walk into the sea, and trying costs no time" {
+  var game = Game.new(1)
+  game.put_herd_on(_ => true)
+  shore = game.herd.leader
+  game.act(:walk(:north))
+  expect game.herd.leader == shore and game.tick == 0 and game.news == :sea_in_the_way
+}
+
+test "a bed takes three million years, however soon the next key comes" {
+  var game = Game.new(1)
+  game.act(:leave_bed)
+  game.wait_until(each(0, 2, 6))
+  game.act(:walk(:east))
+  expect game.tick == 7 and game.record.beds.size == 1
+}
+
+test "a bed is of the period in which it was begun, and a spot holds just one" {
+  var game = Game.new(1)
+  game.wait_until(93)
+  game.act(:leave_bed)
+  game.act(:leave_bed)
+  expect game.period() == :triassic and game.news == :bed_already_here
+  expect game.record.beds.map(bed => bed.period) == [:permian]
+}
+
+test "a bridge holds no bed, and a herd that stays on it is swept ashore" {
+  var game = Game.new(1)
+  gone = game.earth.bridges[each(0..10)].gone_at()
+  game.wait_until(gone - 1)
+  game.put_herd_on(ground => ground == :bridge(gone))
+  game.act(:leave_bed)
+  expect game.record.beds.is_empty() and game.news == :ground_wont_last
+
+  game.act(:wait)
+  expect game.news == :swept_ashore and game.busy_for == 10
+  expect game.terrain.get(game.herd.leader) is not none
+}
+
+test "a herd that stands still drifts with its plate, and stays on top of its bed" {
+  var game = Game.new(1)
+  plate = each(0..6)
+  game.put_herd_on(ground => ground is :plate(number, _) and number == plate)
+  spot = game.herd.leader
+  game.act(:leave_bed)
+  game.wait_to_the_end()
+  expect game.terrain.get(game.herd.leader) == some(:plate(plate, spot))
+  expect game.record.beds == [Bed { plate, spot, period: :permian }]
+}
+
+test "nothing happens once time has run out, even in the middle of leaving a bed" {
+  var game = Game.new(1)
+  game.wait_until(last_tick - 1)
+  game.act(:leave_bed)
+  leader = game.herd.leader
+  game.act(each(Action.wait, Action.leave_bed, Action.walk(:east)))
+  game.act(:leave_bed)
+  expect game.is_over() and game.record.beds.size == 1 and game.herd.leader == leader
+}
+
+test "on a random walk, the herd stays dry and each bed stays on its own ground" {
+  seed = each(0..12)
+  var game = Game.new(seed), rng = random.new(seed)
+  while not game.is_over() {
+    game.act(match rng.below(20) {
+      0 => :leave_bed
+      1 => :wait
+      else => :walk(Direction.all[rng.below(4)])
+    })
+
+    expect game.herd.followers.all(tile => game.terrain.get(tile) is not none)
+    for bed in game.record.beds {
+      tile = game.earth.motion.locate(bed.plate, bed.spot, game.tick)
+      expect game.terrain.get(tile) == some(:plate(bed.plate, bed.spot))
+    }
+  }
+}
