@@ -1,0 +1,103 @@
+// Draws the map. A tile is two cells wide, which makes it about square.
+import extra/tui { Frame, Style }
+import ./game { Game }
+import ./grid { Direction, Point }
+import ./palette
+
+pub const width = 2 * grid.columns
+
+// A strip of bridge is awash for this many ticks before it sinks.
+const warning_ticks = 14
+
+const ground_textures: [Str; 7] = [". ", " .", "' ", " ,", "\" ", " .", ", "]
+
+pub fn rift_letter(rift: Size) -> Char { Char(u8(Int('A') + rift)) }
+
+pub fn put_tile(edit frame: Frame, tile: Point, text: Str, style: Style) {
+  frame.put(2 * tile.x, tile.y, text, style)
+}
+
+// A number for each tile that has no visible pattern.
+fn scatter(tile: Point) -> Int { (tile.x * 73 + tile.y * 151 + 19).pow(2).floor_mod(1009) }
+
+pub fn draw(current: Game) -> Frame {
+  var frame = Frame.new((width, grid.rows))
+  draw_sea(edit frame, current.tick, tile => current.terrain.get(tile) is not none)
+  for tile in grid.all_points() {
+    match current.terrain.get(tile) {
+      some(:plate(number, spot)) => draw_spot(edit frame, tile, current, number, spot)
+      some(:bridge(sinks)) => draw_bridge(edit frame, tile, sinks - current.tick)
+      none => {}
+    }
+  }
+
+  draw_herd(edit frame, current)
+  frame
+}
+
+// Fills the frame with water, which is shallower beside the land.
+pub fn draw_sea(edit frame: Frame, beat: Int, is_land: fn(Point) -> Bool) {
+  for tile in grid.all_points() {
+    is_shallow = Direction.all.any(direction => is_land(tile.plus(direction.shift)))
+    background = if is_shallow { palette.shallow_sea } else { palette.deep_sea }
+    text = match (scatter(tile) + beat / 4) % 24 {
+      0 => "~ "
+      1 => " ~"
+      else => "  "
+    }
+
+    put_tile(edit frame, tile, text, Style { color: palette.wave, background })
+  }
+}
+
+// Draws a spot of a plate on the tile where it now is.
+pub fn draw_spot(edit frame: Frame, tile: Point, current: Game, plate: Size, spot: Point) {
+  if current.record.bed_at(plate, spot) is some(bed) {
+    style = Style { color: palette.fossil(bed.period), background: palette.bone, bold: true }
+    put_tile(edit frame, tile, "{bed.period.mark} ", style)
+  } else if current.earth.map.coast_at(spot) is some(coast) {
+    style = Style { color: palette.plate(plate, 130), background: palette.plate(plate, 22) }
+    put_tile(edit frame, tile, "{rift_letter(coast / 2)} ", style)
+  } else {
+    style = Style { color: palette.plate(plate, 40), background: palette.plate(plate) }
+    put_tile(edit frame, tile, ground_textures[scatter(spot) % ground_textures.size], style)
+  }
+}
+
+fn draw_bridge(edit frame: Frame, tile: Point, ticks_left: Int) {
+  if ticks_left > warning_ticks {
+    put_tile(edit frame, tile, "░░", Style { color: palette.sand, background: palette.mud })
+  } else {
+    background = if ticks_left % 2 == 0 { palette.mud } else { palette.wave }
+    put_tile(edit frame, tile, "≈≈", Style { color: palette.foam, background })
+  }
+}
+
+fn draw_herd(edit frame: Frame, current: Game) {
+  period = current.period()
+  for tile in current.herd.followers {
+    // A bed's color shows through, so that the herd never hides one.
+    style = match current.terrain.get(tile) {
+      some(:plate(plate, spot)) if current.record.bed_at(plate, spot) is not none => Style {
+        color: palette.fossil(period),
+        background: palette.bone,
+      }
+      some(:plate(plate, _)) => Style {
+        color: palette.period(period),
+        background: palette.plate(plate),
+      }
+      else => Style { color: palette.period(period), background: palette.mud }
+    }
+
+    put_tile(edit frame, tile, reptile(current, "•"), Style { ..style, bold: true })
+  }
+
+  head = if current.busy_for > 0 { "z" } else { "@" }
+  style = Style { color: palette.night, background: palette.period(period), bold: true }
+  put_tile(edit frame, current.herd.leader, reptile(current, head), style)
+}
+
+fn reptile(current: Game, head: Str) -> Text {
+  body = current.period().mark
+  if current.herd.faces_west { "{head}{body}" } else { "{body}{head}" }
+}
