@@ -76,20 +76,15 @@ fn draw_bridge(edit frame: Frame, tile: Point, ticks_left: Int) {
 fn draw_herd(edit frame: Frame, current: Game) {
   period = current.period()
   for tile in current.herd.followers {
-    // A bed's color shows through, so that the herd never hides one.
-    style = match current.terrain.get(tile) {
-      some(:plate(plate, spot)) if current.record.bed_at(plate, spot) is not none => Style {
-        color: palette.fossil(period),
-        background: palette.bone,
-      }
-      some(:plate(plate, _)) => Style {
-        color: palette.period(period),
-        background: palette.plate(plate),
-      }
-      else => Style { color: palette.period(period), background: palette.mud }
+    background = match current.terrain.get(tile) {
+      // A follower never hides a bed.
+      some(:plate(plate, spot)) if current.record.bed_at(plate, spot) is not none => continue
+      some(:plate(plate, _)) => palette.plate(plate)
+      else => palette.mud
     }
 
-    put_tile(edit frame, tile, reptile(current, "•"), Style { ..style, bold: true })
+    style = Style { color: palette.period(period), background, bold: true }
+    put_tile(edit frame, tile, reptile(current, "•"), style)
   }
 
   head = if current.busy_for > 0 { "z" } else { "@" }

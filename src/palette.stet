@@ -1,5 +1,5 @@
 // The game's colors. Everything that matters has a glyph too, so it can be played without them.
-import extra/tui { Color, Style }
+import extra/tui { Color, Frame, Style }
 import ./periods { Period }
 
 pub const night = Color.rgb(14, 16, 22)
@@ -30,6 +30,12 @@ pub fn plate(number: Size, lighter: u8 = 0) -> Color {
   :rgb(red + lighter, green + lighter, blue + lighter)
 }
 
+// A plate's color, dark enough to write on in any period's.
+pub fn shade(number: Size) -> Color {
+  (red, green, blue) = plate_tints[number]
+  :rgb(red - red / 4, green - green / 4, blue - blue / 4)
+}
+
 pub table period(of: Period) -> Color {
   :permian    => :rgb(255, 140, 90)
   :triassic   => :rgb(230, 150, 255)
@@ -50,4 +56,11 @@ pub table fossil(of: Period) -> Color {
 // Text that's beside the map.
 pub fn ink(color: Color = bone, bold: Bool = false) -> Style {
   Style { color, background: night, bold }
+}
+
+pub fn blank(columns: Size, rows: Size) -> Frame {
+  var frame = Frame.new((columns, rows))
+  spaces = " ".repeat(columns)
+  for row in 0..rows { frame.put(0, row, spaces, ink()) }
+  frame
 }

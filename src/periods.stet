@@ -29,6 +29,13 @@ pub fn period_at(tick: Tick) -> Period {
   current
 }
 
+// The first tick that's past the period, or the last of the game.
+pub fn end_of(period: Period) -> Int {
+  next = Period.all.get(Int(period) + 1) else return last_tick
+  (Period.permian.began - next.began) * ticks_per_million_years
+}
+
+expect end_of(:permian) == 94 and end_of(:paleogene) == last_tick
 expect period_at(0) == :permian and million_years_ago(0) == 299
 expect period_at(93) == :permian and period_at(94) == :triassic
 expect period_at(last_tick) == :paleogene and million_years_ago(last_tick) == 23

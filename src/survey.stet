@@ -35,6 +35,17 @@ pub fn Survey.verdict(self, coast: Size) -> Verdict {
   }
 }
 
+// The worse news of a rift's two coasts, where there's any.
+pub fn Survey.rift_verdict(self, rift: Size) -> Verdict {
+  require 2 * rift + 1 < @partners.size
+
+  match (@verdict(2 * rift), @verdict(2 * rift + 1)) {
+    (:misjoined, _) | (_, :misjoined) => :misjoined
+    (:unmatched, other) => other
+    (verdict, _) => verdict
+  }
+}
+
 // A point for each coast that's joined to the other side of its own rift.
 pub fn Survey.score(self) -> Int {
   claim result == range_list(0, @partners.size).count(coast => {

@@ -6,6 +6,7 @@ import ./game { Game }
 import ./grid { Direction }
 import ./map_view
 import ./palette
+import ./panel
 import ./periods
 
 const screen_columns = 80
@@ -35,7 +36,7 @@ pub fn show(edit state: App) {
 
     play(edit state)
     ui.canvas((edit frame) => {
-      fill(edit frame)
+      frame.put_frame(0, 0, palette.blank(frame.columns, frame.rows))
       left = max(frame.columns - screen_columns, 0) / 2
       top = max(frame.rows - screen_rows, 0) / 2
       frame.put_frame(left, top, draw(state))
@@ -58,16 +59,11 @@ fn play(edit state: App) {
   if ui.after("tick {state.game.tick} {delay}", delay) { state.game.act(:wait) }
 }
 
-fn fill(edit frame: Frame) {
-  blank = " ".repeat(frame.columns)
-  for row in 0..frame.rows { frame.put(0, row, blank, palette.ink()) }
-}
-
 fn draw(state: App) -> Frame {
-  var frame = Frame.new((screen_columns, screen_rows))
-  fill(edit frame)
+  var frame = palette.blank(screen_columns, screen_rows)
   draw_timeline(edit frame, state.game)
   frame.put_frame(0, 1, map_view.draw(state.game))
+  frame.put_frame(map_view.width + 1, 1, panel.draw(state.game))
   frame.put(1, news_row, news_text(state.game), palette.ink())
   draw_keys(edit frame, [
     ("arrows", "walk"),

@@ -1,0 +1,125 @@
+// The panel beside the map: the herd's portrait, and a ledger with a line for each rift.
+import extra/tui { Color, Frame, Style }
+import ./game { Game }
+import ./geologist { Counts }
+import ./grid
+import ./map_view
+import ./palette
+import ./periods { Period }
+import ./portraits
+import ./survey { Survey, Verdict }
+
+pub const width = 19
+
+const ledger_row = 9
+const marks_per_coast = 5
+
+// A bridge's countdown turns red when it has this many million years left.
+const urgent_years = 20
+
+pub table sign(verdict: Verdict) -> (Str, Color) {
+  :rejoined  => ("✓", palette.good)
+  :misjoined => ("✗", palette.bad)
+  :tied      => ("=", palette.doubtful)
+  :unmatched => (" ", palette.ash)
+}
+
+pub fn draw(current: Game) -> Frame {
+  var frame = palette.blank(width, grid.rows)
+  period = current.period()
+  frame.put_frame(0, 0, portraits.draw(period, current.herd.faces_west))
+  frame.put(
+    0,
+    5,
+    "{period.mark} {period.creature}s",
+    palette.ink(palette.period(period), bold: true),
+  )
+  left = "{years_until(current, periods.end_of(period))} My"
+  frame.put(0, 6, period.title.pad_end(width - left.size) + left, palette.ink())
+
+  findings = current.survey()
+  frame.put(0, ledger_row - 1, "rift  beds   bridge", palette.ink(palette.ash))
+  for rift in 0..current.earth.map.rifts.size {
+    draw_rift(edit frame, ledger_row + rift, current, findings, rift)
+    draw_countdown(edit frame, ledger_row + rift, current, rift)
+  }
+
+  if current.coast_underfoot() is some(coast) {
+    frame.put(
+      0,
+      grid.rows - 1,
+      prospect(findings, coast),
+      palette.ink(sign(findings.verdict(coast)).1),
+    )
+  }
+
+  frame
+}
+
+// In millions, rounded up, so that 0 means that the time has come.
+fn years_until(current: Game, tick: Int) -> Int {
+  (tick - current.tick).ceil_div(periods.ticks_per_million_years)
+}
+
+// The beds on each side, on the color of that side's plate, and what the geologist makes of them.
+fn draw_rift(edit frame: Frame, row: Int, current: Game, findings: Survey, rift: Size) {
+  is_underfoot = current.coast_underfoot() is some(coast) and coast / 2 == rift
+  letter = if is_underfoot {
+    Style { color: palette.night, background: palette.bone }
+  } else {
+    palette.ink()
+  }
+
+  frame.put(0, row, "{map_view.rift_letter(rift)}", letter)
+  frame.append(if is_underfoot { "▸" } else { " " }, palette.ink())
+  draw_beds(edit frame, findings.counts[2 * rift], current.earth.map.coast(2 * rift).plate)
+  frame.append("│", palette.ink(palette.ash))
+  draw_beds(edit frame, findings.counts[2 * rift + 1], current.earth.map.coast(2 * rift + 1).plate)
+
+  (glyph, color) = sign(findings.rift_verdict(rift))
+  frame.append(" {glyph}", palette.ink(color, bold: true))
+}
+
+fn draw_beds(edit frame: Frame, counts: Counts, plate: Size) {
+  beds = Period.all.flat_map(period => List.filled(counts[Int(period)], period))
+  background = palette.shade(plate)
+  for at in 0..marks_per_coast {
+    if at == marks_per_coast - 1 and beds.size > marks_per_coast {
+      frame.append("+", Style { color: palette.bone, background })
+    } else if beds.get(at) is some(period) {
+      frame.append(period.mark, Style { color: palette.period(period), background, bold: true })
+    } else {
+      frame.append(" ", Style { background })
+    }
+  }
+}
+
+fn draw_countdown(edit frame: Frame, row: Int, current: Game, rift: Size) {
+  bridge = current.earth.bridges[rift]
+  years = years_until(current, bridge.gone_at())
+  (text, color) = if years <= 0 {
+    ("~~", palette.wave)
+  } else if years <= urgent_years {
+    ("{years}", palette.bad)
+  } else if current.tick >= bridge.opens {
+    ("{years}", palette.sand)
+  } else {
+    ("{years}", palette.ash)
+  }
+
+  frame.put(width - 3, row, text.pad_start(3), palette.ink(color))
+}
+
+// What would become of this coast if the geologist came now.
+fn prospect(findings: Survey, coast: Size) -> Text {
+  name = map_view.rift_letter(coast / 2)
+  if findings.partners[coast] is some(partner) and partner / 2 != coast / 2 {
+    return "{name} is taken for {map_view.rift_letter(partner / 2)}!"
+  }
+
+  match findings.verdict(coast) {
+    :rejoined => "{name} would be rejoined"
+    :tied => "{name} is in a tie"
+    else => "{name} has no match yet"
+  }
+}

@@ -1,0 +1,43 @@
+import ./game { Action }
+
+// In world 1 the herd starts two steps from rift H, and two from rift C.
+const across_h: List<Action> = [:walk(:south), :walk(:south), :leave_bed, :walk(:south), :leave_bed]
+const on_to_d: List<Action> = [:walk(:east), :walk(:east), :walk(:east), :leave_bed]
+
+fn panel_after(actions: [Action]) -> Text {
+  var current = Game.new(1)
+  for action in actions { current.act(action) }
+  draw(current).text()
+}
+
+test "the ledger shows the beds on each side, and whether they'd be rejoined" {
+  half = panel_after(across_h[..3])
+  expect half.contains("H▸     │▲    ") or half.contains("H▸▲    │     ")
+  expect half.contains("H has no match yet")
+
+  whole = panel_after(across_h)
+  expect whole.contains("H▸▲    │▲     ✓") and whole.contains("H would be rejoined")
+}
+
+test "the ledger warns of a tie" {
+  shown = panel_after(across_h + on_to_d)
+  expect shown.contains("H ▲    │▲     =") and shown.contains("D is in a tie")
+}
+
+test "the ledger warns of a wrong join" {
+  shown = panel_after(across_h[..2] + across_h[3..] + on_to_d)
+  expect shown.count("✗") == 2 and shown.contains("D is taken for H!")
+}
+
+test "a bridge's countdown runs out just as it sinks" {
+  var current = Game.new(1)
+  while current.tick < current.earth.bridges[0].gone_at() - 1 { current.act(:wait) }
+  expect draw(current).text().lines()[ledger_row].ends_with(" 1")
+  current.act(:wait)
+  expect draw(current).text().lines()[ledger_row].ends_with("~~")
+}
+
+test "the panel names the period, the herd's shape and the time that's left" {
+  expect panel_after([]).contains("▲ Sailbacks")
+  expect panel_after(List.filled(94, Action.wait)).contains("Triassic      51 My")
+}
