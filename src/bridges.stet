@@ -16,7 +16,12 @@ const latest_sinking = 466
 // `sinks` has the tick at which each seam's strip goes under.
 pub data Bridge { opens: Int, sinks: List<Int> }
 
-pub fn Bridge.gone_at(self) -> Int { @sinks.max() else panic("a rift has no seams") }
+// The seam whose strip is the last to go.
+pub fn Bridge.spine(self) -> Size {
+  @sinks.find_max_by(tick => tick) else panic("a rift has no seams")
+}
+
+pub fn Bridge.gone_at(self) -> Int { @sinks[@spine()] }
 
 // Returns none if the rift's plates stay too close for the sea to come between them in time.
 pub fn plan(map: Pangaea, motion: Drift, rift: Rift, edit rng: Rng) -> Bridge? {

@@ -17,6 +17,7 @@ pub type News =
   | period_began(Period)
   | broke_away(plate: Size)
   | bridge_sank(rift: Size)
+  | island_adrift(rift: Size)
   | swept_ashore
   | bed_left(coast: Size?)
   | sea_in_the_way
@@ -113,12 +114,13 @@ fn Game.pass_tick(edit self) {
   @tick += 1
   if @busy_for > 0 { @busy_for -= 1 }
   if news_at(@earth.value, @tick) is some(news) { @news = news }
-  if @terrain.get(@herd.leader) is some(:bridge(sinks)) and sinks == @tick {
+
+  after = @earth.terrain(@tick)
+  if after.get(@earth.carry(@terrain, @herd.leader, @tick)) is none {
     @busy_for = ticks_to_get_ashore
     @news = :swept_ashore
   }
 
-  after = @earth.terrain(@tick)
   @herd.ride(@earth.value, @tick, @terrain, after)
   @terrain = after
 }
@@ -128,6 +130,10 @@ fn news_at(earth: World, tick: Tick) -> News? {
 
   period = periods.period_at(tick)
   if period != periods.period_at(tick - 1) { return :period_began(period) }
+  if earth.islands.first_where(island => island.floats_at == tick) is some(island) {
+    return :island_adrift(island.rift)
+  }
+
   if earth.bridges.find_where(bridge => bridge.gone_at() == tick) is some(rift) {
     return :bridge_sank(rift)
   }

@@ -95,3 +95,24 @@ test "on a random walk, the herd stays dry and each bed stays on its own ground"
     }
   }
 }
+
+test "an island carries the herd from shore to shore, and holds no bed" {
+  var game = Game.new(1)
+  number = each(0..5)
+  game.wait_until(470)
+  game.put_herd_on(ground => ground == :island(number))
+  game.act(:leave_bed)
+  expect game.record.beds.is_empty() and game.news == :ground_wont_last
+
+  var shores = Set<Size>()
+  for _ in 0..36 {
+    game.act(:wait)
+    expect game.terrain.get(game.herd.leader) == some(:island(number))
+    for tile in grid.reachable(game.herd.leader, at => game.terrain.get(at) is not none) {
+      if game.terrain.get(tile) is some(:plate(plate, _)) { _ = shores.add(plate) }
+    }
+  }
+
+  rift = game.earth.map.rifts[game.earth.islands[number].rift]
+  expect rift.coasts.all(coast => shores.has(coast.plate))
+}

@@ -9,6 +9,8 @@ pub const width = 2 * grid.columns
 // A strip of bridge is awash for this many ticks before it sinks.
 const warning_ticks = 14
 
+pub const island_style = Style { color: palette.palm, background: palette.sand }
+
 const ground_textures: [Str; 7] = [". ", " .", "' ", " ,", "\" ", " .", ", "]
 
 pub fn rift_letter(rift: Size) -> Char { Char(u8(Int('A') + rift)) }
@@ -27,6 +29,7 @@ pub fn draw(current: Game) -> Frame {
     match current.terrain.get(tile) {
       some(:plate(number, spot)) => draw_spot(edit frame, tile, current, number, spot)
       some(:bridge(sinks)) => draw_bridge(edit frame, tile, sinks - current.tick)
+      some(:island(_)) => put_tile(edit frame, tile, "♣ ", island_style)
       none => {}
     }
   }
@@ -80,6 +83,7 @@ fn draw_herd(edit frame: Frame, current: Game) {
       // A follower never hides a bed.
       some(:plate(plate, spot)) if current.record.bed_at(plate, spot) is not none => continue
       some(:plate(plate, _)) => palette.plate(plate)
+      some(:island(_)) => palette.palm
       else => palette.mud
     }
 

@@ -9,6 +9,7 @@ pub const wave = Color.rgb(56, 104, 156)
 pub const foam = Color.rgb(170, 220, 250)
 pub const mud = Color.rgb(84, 64, 50)
 pub const sand = Color.rgb(196, 168, 116)
+pub const palm = Color.rgb(24, 104, 40)
 pub const bone = Color.rgb(238, 230, 206)
 pub const ash = Color.rgb(134, 140, 152)
 pub const good = Color.rgb(120, 220, 130)

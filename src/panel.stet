@@ -97,6 +97,10 @@ fn draw_beds(edit frame: Frame, counts: Counts, plate: Size) {
 fn draw_countdown(edit frame: Frame, row: Int, current: Game, rift: Size) {
   bridge = current.earth.bridges[rift]
   years = years_until(current, bridge.gone_at())
+  if years <= 0 and current.earth.islands.any(island => island.rift == rift) {
+    return frame.put(width - 2, row, "♣ ", map_view.island_style)
+  }
+
   (text, color) = if years <= 0 {
     ("~~", palette.wave)
   } else if years <= urgent_years {

@@ -29,12 +29,13 @@ test "the ledger warns of a wrong join" {
   expect shown.count("✗") == 2 and shown.contains("D is taken for H!")
 }
 
-test "a bridge's countdown runs out just as it sinks" {
+test "a bridge's countdown runs out just as it sinks, and leaves open sea or an island" {
+  (rift, after) = each((4, "~~"), (0, "♣"))
   var current = Game.new(1)
-  while current.tick < current.earth.bridges[0].gone_at() - 1 { current.act(:wait) }
-  expect draw(current).text().lines()[ledger_row].ends_with(" 1")
+  while current.tick < current.earth.bridges[rift].gone_at() - 1 { current.act(:wait) }
+  expect draw(current).text().lines()[ledger_row + rift].ends_with(" 1")
   current.act(:wait)
-  expect draw(current).text().lines()[ledger_row].ends_with("~~")
+  expect draw(current).text().lines()[ledger_row + rift].ends_with(after)
 }
 
 test "the panel names the period, the herd's shape and the time that's left" {

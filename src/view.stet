@@ -101,7 +101,8 @@ fn news_text(current: Game) -> Text {
     :broke_away(plate) =>
       "The ground splits. {current.earth.map.plates[plate].name} is breaking away!"
     :bridge_sank(rift) => "The sea has closed over rift {map_view.rift_letter(rift)}."
-    :swept_ashore => "The bridge sinks under the herd! It takes an age to struggle ashore."
+    :island_adrift(rift) => "The sea has closed over rift {map_view.rift_letter(rift)}, but an island drifts there. Ride it!"
+    :swept_ashore => "The ground sinks under the herd! It takes an age to struggle ashore."
     :bed_left(some(coast)) => "The herd leaves a bed beside rift {map_view.rift_letter(coast / 2)}."
     :bed_left(none) => "The herd leaves a bed inland, where no geologist will look."
     :sea_in_the_way => "Stout reptiles don't swim."

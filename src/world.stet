@@ -3,13 +3,14 @@ import random
 import ./bridges { Bridge }
 import ./drift { Drift }
 import ./grid { Layer, Point }
+import ./islands { Island }
 import ./pangaea { Pangaea }
 import ./periods { Tick }
 
 // There's a bridge for each of the map's rifts.
-pub data World { map: Pangaea, motion: Drift, bridges: List<Bridge> }
+pub data World { map: Pangaea, motion: Drift, bridges: List<Bridge>, islands: List<Island> }
 
-pub type Ground = plate(number: Size, spot: Point) | bridge(sinks: Int)
+pub type Ground = plate(number: Size, spot: Point) | bridge(sinks: Int) | island(number: Size)
 
 // The dry land at one tick. A tile that has none is sea.
 pub type Terrain = Layer<Ground>
@@ -20,12 +21,20 @@ pub fn World.new(seed: Int) -> World {
     map = pangaea.generate(edit rng)
     motion = drift.plan(map, edit rng)
     spans = map.rifts.filter_map(rift => bridges.plan(map, motion, rift, edit rng))
-    if spans.size == map.rifts.size { return World { map, motion, bridges: spans } }
+    if spans.size == map.rifts.size and islands.plan(map, motion, spans) is some(ferries) {
+      return World { map, motion, bridges: spans, islands: ferries }
+    }
   }
 }
 
+// Where they meet, a plate covers a bridge, and a bridge covers an island.
 pub fn World.terrain(self, tick: Tick) -> Terrain {
   var terrain = Layer.new<Ground>()
+  for number, island in @islands {
+    if tick < island.floats_at { continue }
+    for tile in island.tiles(@map, @motion, tick) { terrain.put(tile, :island(number)) }
+  }
+
   for number, rift in @map.rifts {
     for at, sinks in @bridges[number].sinks {
       if tick >= sinks { continue }
@@ -50,6 +59,7 @@ pub fn World.terrain(self, tick: Tick) -> Terrain {
 pub fn World.carry(self, before: Terrain, tile: Point, tick: Tick) -> Point {
   match before.get(tile) {
     some(:plate(number, spot)) => @motion.locate(number, spot, tick)
+    some(:island(number)) => @islands[number].carry(@map, @motion, tile, tick)
     some(:bridge(_)) | none => tile
   }
 }

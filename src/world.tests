@@ -34,3 +34,47 @@ test "in the end, the sea parts every plate from its old neighbors" {
   world = World.new(each(0..8))
   for rift in 0..world.map.rifts.size { expect not can_cross(world, rift, last_tick) }
 }
+
+// The plates that a herd could get to before time runs out, taking a step or waiting at each tick.
+fn plates_in_reach(world: World, plate: Size, from: Tick) -> Set<Size> {
+  var terrain = world.terrain(from), reached = Set<Size>()
+  var tiles = Set.of([world.motion.locate(plate, world.map.plates[plate].spots[0], from)])
+  for tick in from + 1..=last_tick {
+    after = world.terrain(tick)
+    var next = Set<Point>()
+    for tile in tiles {
+      for step in grid.Direction.all.map(direction => tile.plus(direction.shift)) + [tile] {
+        if terrain.get(step) is none { continue }
+        carried = world.carry(terrain, step, tick)
+        if after.get(carried) is not none { _ = next.add(carried) }
+        if after.get(carried) is some(:plate(number, _)) { _ = reached.add(number) }
+      }
+    }
+
+    if reached.size == world.map.plates.size { break }
+    (terrain, tiles) = (after, next)
+  }
+
+  reached
+}
+
+test "from any continent, a herd that sets out as the Cretaceous begins can get to any other" {
+  world = World.new(each(0..8))
+  for plate in 0..6 { expect plates_in_reach(world, plate, 308).size == 6 }
+}
+
+test "no continent is cut off, even when all the bridges are gone" {
+  world = World.new(each(0..8))
+  for plate in 0..6 { expect plates_in_reach(world, plate, 490).size >= 2 }
+}
+
+// In worlds 255 and 933, there's land across one of the widest rifts.
+test "an island always has water to float in, and never jumps" {
+  world = World.new(each(0, 1, 2, 3, 4, 5, 6, 7, 255, 933))
+  for island in world.islands {
+    for tick in island.floats_at..last_tick {
+      here = island.tiles(world.map, world.motion, tick)[0]
+      expect here.steps_to(island.tiles(world.map, world.motion, tick + 1)[0]) <= 3
+    }
+  }
+}
