@@ -1,0 +1,94 @@
+// Slides today's continents together as the geologist's joins say, for the player to watch. The
+// joins are all decided by then. This only fits one coast's outline to another's, right or wrong.
+import ./geologist
+import ./grid { Direction, Layer, Point }
+import ./pangaea { Pangaea }
+import ./survey { Survey }
+
+// `shifts` says where each plate is once these two coasts have been joined.
+pub data Join { coasts: (Size, Size), shared_beds: Int, shifts: List<Point> }
+
+// The strongest matches come first, so a weaker one never pulls them apart. `today` has each
+// plate's shift at the end of the game.
+pub fn plan(map: Pangaea, today: [Point], findings: Survey) -> List<Join> {
+  var joins = List<Join>()
+  for coast, partner in findings.partners {
+    if partner is some(other) and coast < other {
+      shared_beds = geologist.shared_beds(findings.counts[coast], findings.counts[other])
+      joins.push(Join { coasts: (coast, other), shared_beds, shifts: [] })
+    }
+  }
+
+  joins.sort_by(join => -join.shared_beds)
+
+  // Plates that have been joined have the same group, and move as one.
+  var groups: List<Size> = List.filled_by(map.plates.size, plate => plate)
+  var shifts: List<Point> = copy today
+  for edit join in joins {
+    (here, there) = join.coasts
+    staying = groups[map.coast(here).plate]
+    moving = groups[map.coast(there).plate]
+    if staying != moving {
+      before = copy shifts
+      offshore = landmark(map, here).1.plus(shifts[map.coast(here).plate])
+      shore = landmark(map, there).0.plus(shifts[map.coast(there).plate])
+      slide(edit shifts, groups, moving, offshore.minus(shore))
+      groups = groups.map(group => if group == moving { staying } else { group })
+      slide(edit shifts, groups, staying, best_nudge(map, before, shifts, groups, staying))
+    }
+
+    join.shifts = copy shifts
+  }
+
+  joins
+}
+
+// A spot in the middle of a coast, and the tile just off it.
+fn landmark(map: Pangaea, coast: Size) -> (Point, Point) {
+  seams = map.rifts[coast / 2].seams
+  (near, far) = seams[seams.size / 2]
+  if coast % 2 == 0 { (near, far) } else { (far, near) }
+}
+
+fn slide(edit shifts: List<Point>, groups: [Size], group: Size, by: Point) {
+  for plate, edit shift in shifts {
+    if groups[plate] == group { shift = shift.plus(by) }
+  }
+}
+
+// Where to put a new group: on the map if it fits, then clear of the other land, and then as near
+// as it can be to where its plates were `before`.
+fn best_nudge(
+  map: Pangaea,
+  before: [Point],
+  shifts: [Point],
+  groups: [Size],
+  group: Size,
+) -> Point {
+  var members = List<Size>(), tiles = List<Point>(), crowded = Layer.new<Bool>()
+  for number, plate in map.plates {
+    placed = plate.spots.map(spot => spot.plus(shifts[number]))
+    if groups[number] == group {
+      members.push(number)
+      tiles.extend(placed)
+      continue
+    }
+
+    for tile in placed.flat_map(
+      tile => Direction.all.map(direction => tile.plus(direction.shift))
+    ) {
+      if tile.is_on_map() { crowded.put(tile, true) }
+    }
+  }
+
+  middle = grid.middle_of(tiles)
+  nudges = grid.all_points().map(tile => tile.minus(middle))
+  best = nudges.min_by(nudge => {
+    off_map = tiles.count(tile => not tile.plus(nudge).is_on_map())
+    in_the_way = tiles.count(tile => crowded.get(tile.plus(nudge)) is not none)
+    travel = members.sum(plate => shifts[plate].plus(nudge).steps_to(before[plate]).pow(2))
+    (off_map, in_the_way, travel)
+  })
+
+  best else panic("the map has no tiles")
+}
