@@ -1,6 +1,19 @@
 // The state of the interface. This module knows nothing about the screen or the keys.
-import ./game { Game }
+import ./ending { Ending }
+import ./game { Action, Game }
 
-pub data App { seed: Int, game: Game }
+// Random worlds have short numbers, which are easy to pass on.
+const random_worlds = 100_000
+
+pub type Stage = playing | over(Ending)
+
+pub data App { seed: Int, game: Game, stage: Stage = :playing }
 
 pub fn App.new(seed: Int) -> App { App { seed, game: Game.new(seed) } }
+
+pub fn random_seed() -> Int { Random.below(random_worlds) }
+
+pub fn App.act(edit self, action: Action) {
+  @game.act(action)
+  if @game.is_over() { @stage = :over(Ending.new(@game)) }
+}

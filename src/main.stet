@@ -16,17 +16,14 @@ data Options {
 
 Options is cli.Cli { world as "--world N" }
 
-// Random worlds have short numbers, which are easy to pass on.
-const random_worlds = 100_000
-
 // How long the program has to finish after a signal such as SIGTERM.
 const time_to_stop = 5s
 
 // Takes over the terminal, runs the view until it ends, and then puts the terminal back.
-fn run_on_screen(edit app: App) -> ui.Ending {
+fn run_on_screen(edit state: App) -> ui.Ending {
   (ending, received) = terminal.full_screen(time_to_stop, screen => with ScreenIo = screen.io() {
     ui.run(
-      edit app,
+      edit state,
       ui.Options { uses_mouse: false },
       (edit draft, edit provider) => with ui.View = edit provider { view.show(edit draft) },
     )
@@ -39,9 +36,8 @@ fn run_on_screen(edit app: App) -> ui.Ending {
 
 fn main() -> u8 {
   options = cli.read<Options>("fossil") catch e { return cli.report(e) }
-  var app =
-    App.new(if options.world is some(number) { number } else { Random.below(random_worlds) })
-  ending = run_on_screen(edit app) catch e {
+  var state = App.new(if options.world is some(number) { number } else { app.random_seed() })
+  ending = run_on_screen(edit state) catch e {
     return io.report(1, "fossil: can't use the terminal: {e}")
   }
 

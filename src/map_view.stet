@@ -54,15 +54,23 @@ pub fn draw_sea(edit frame: Frame, beat: Int, is_land: fn(Point) -> Bool) {
 }
 
 // Draws a spot of a plate on the tile where it now is.
-pub fn draw_spot(edit frame: Frame, tile: Point, current: Game, plate: Size, spot: Point) {
+pub fn draw_spot(
+  edit frame: Frame,
+  tile: Point,
+  current: Game,
+  plate: Size,
+  spot: Point,
+  is_gray: Bool = false,
+) {
+  tint = if is_gray { palette.gray } else { palette.plate_tints[plate] }
   if current.record.bed_at(plate, spot) is some(bed) {
     style = Style { color: palette.fossil(bed.period), background: palette.bone, bold: true }
     put_tile(edit frame, tile, "{bed.period.mark} ", style)
   } else if current.earth.map.coast_at(spot) is some(coast) {
-    style = Style { color: palette.plate(plate, 130), background: palette.plate(plate, 22) }
+    style = Style { color: tint.lighter(130), background: tint.lighter(22) }
     put_tile(edit frame, tile, "{rift_letter(coast / 2)} ", style)
   } else {
-    style = Style { color: palette.plate(plate, 40), background: palette.plate(plate) }
+    style = Style { color: tint.lighter(40), background: tint.color() }
     put_tile(edit frame, tile, ground_textures[scatter(spot) % ground_textures.size], style)
   }
 }
@@ -82,7 +90,7 @@ fn draw_herd(edit frame: Frame, current: Game) {
     background = match current.terrain.get(tile) {
       // A follower never hides a bed.
       some(:plate(plate, spot)) if current.record.bed_at(plate, spot) is not none => continue
-      some(:plate(plate, _)) => palette.plate(plate)
+      some(:plate(plate, _)) => palette.plate_tints[plate].color()
       some(:island(_)) => palette.palm
       else => palette.mud
     }

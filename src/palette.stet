@@ -16,25 +16,27 @@ pub const good = Color.rgb(120, 220, 130)
 pub const doubtful = Color.rgb(250, 206, 90)
 pub const bad = Color.rgb(250, 110, 100)
 
-const plate_tints: [(u8, u8, u8); 6] = [
-  (52, 96, 48),
-  (116, 96, 44),
-  (40, 98, 84),
-  (120, 70, 52),
-  (86, 100, 36),
-  (92, 76, 100),
+// The color of a plate's ground, which comes in several shades.
+pub type Tint { red: u8, green: u8, blue: u8 }
+
+pub const gray = Tint { red: 72, green: 76, blue: 84 }
+
+pub const plate_tints: [Tint; 6] = [
+  Tint { red: 52, green: 96, blue: 48 },
+  Tint { red: 116, green: 96, blue: 44 },
+  Tint { red: 40, green: 98, blue: 84 },
+  Tint { red: 120, green: 70, blue: 52 },
+  Tint { red: 86, green: 100, blue: 36 },
+  Tint { red: 92, green: 76, blue: 100 },
 ]
 
-// A plate's own color, made lighter by up to 130.
-pub fn plate(number: Size, lighter: u8 = 0) -> Color {
-  (red, green, blue) = plate_tints[number]
-  :rgb(red + lighter, green + lighter, blue + lighter)
-}
+pub fn Tint.color(self) -> Color { :rgb(@red, @green, @blue) }
 
-// A plate's color, dark enough to write on in any period's.
-pub fn shade(number: Size) -> Color {
-  (red, green, blue) = plate_tints[number]
-  :rgb(red - red / 4, green - green / 4, blue - blue / 4)
+pub fn Tint.lighter(self, by: u8) -> Color { :rgb(@red + by, @green + by, @blue + by) }
+
+// Dark enough to write on in any period's color.
+pub fn Tint.darker(self) -> Color {
+  :rgb(@red - @red / 4, @green - @green / 4, @blue - @blue / 4)
 }
 
 pub table period(of: Period) -> Color {

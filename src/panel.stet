@@ -11,7 +11,7 @@ import ./survey { Survey, Verdict }
 
 pub const width = 19
 
-const ledger_row = 9
+pub const ledger_row = 9
 const marks_per_coast = 5
 
 // A bridge's countdown turns red when it has this many million years left.
@@ -40,7 +40,10 @@ pub fn draw(current: Game) -> Frame {
   findings = current.survey()
   frame.put(0, ledger_row - 1, "rift  beds   bridge", palette.ink(palette.ash))
   for rift in 0..current.earth.map.rifts.size {
-    draw_rift(edit frame, ledger_row + rift, current, findings, rift)
+    is_underfoot = current.coast_underfoot() is some(coast) and coast / 2 == rift
+    draw_rift(edit frame, current, findings, rift, is_underfoot)
+    (glyph, color) = sign(findings.rift_verdict(rift))
+    frame.append(" {glyph}", palette.ink(color, bold: true))
     draw_countdown(edit frame, ledger_row + rift, current, rift)
   }
 
@@ -61,28 +64,24 @@ fn years_until(current: Game, tick: Int) -> Int {
   (tick - current.tick).ceil_div(periods.ticks_per_million_years)
 }
 
-// The beds on each side, on the color of that side's plate, and what the geologist makes of them.
-fn draw_rift(edit frame: Frame, row: Int, current: Game, findings: Survey, rift: Size) {
-  is_underfoot = current.coast_underfoot() is some(coast) and coast / 2 == rift
-  letter = if is_underfoot {
+// A rift's letter, and the beds on each side on the color of that side's plate.
+pub fn draw_rift(edit frame: Frame, current: Game, findings: Survey, rift: Size, is_marked: Bool) {
+  letter = if is_marked {
     Style { color: palette.night, background: palette.bone }
   } else {
     palette.ink()
   }
 
-  frame.put(0, row, "{map_view.rift_letter(rift)}", letter)
-  frame.append(if is_underfoot { "▸" } else { " " }, palette.ink())
+  frame.put(0, ledger_row + rift, "{map_view.rift_letter(rift)}", letter)
+  frame.append(if is_marked { "▸" } else { " " }, palette.ink())
   draw_beds(edit frame, findings.counts[2 * rift], current.earth.map.coast(2 * rift).plate)
   frame.append("│", palette.ink(palette.ash))
   draw_beds(edit frame, findings.counts[2 * rift + 1], current.earth.map.coast(2 * rift + 1).plate)
-
-  (glyph, color) = sign(findings.rift_verdict(rift))
-  frame.append(" {glyph}", palette.ink(color, bold: true))
 }
 
 fn draw_beds(edit frame: Frame, counts: Counts, plate: Size) {
   beds = Period.all.flat_map(period => List.filled(counts[Int(period)], period))
-  background = palette.shade(plate)
+  background = palette.plate_tints[plate].darker()
   for at in 0..marks_per_coast {
     if at == marks_per_coast - 1 and beds.size > marks_per_coast {
       frame.append("+", Style { color: palette.bone, background })

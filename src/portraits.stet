@@ -1,4 +1,5 @@
-// A picture of the herd's shape in each period. A cell shows two pixels, one above the other.
+// Pictures of the herd's shape in each period, and of the geologist. A cell shows two pixels, one
+// above the other.
 import extra/tui { Color, Frame, Style }
 import ./palette
 import ./periods { Period }
@@ -70,14 +71,32 @@ table pixels(period: Period) -> [Str; 10] {
   ]
 }
 
+const geologist: [Str; 10] = [
+  "..................",
+  "++++++++++++.####.",
+  "+..........+##.+.#",
+  "+..#....#..+...+..",
+  "+..........+...+..",
+  "+..######..+...+..",
+  "+..........+...+..",
+  "++++++++++++...+..",
+  "....++++..........",
+  "..++++++++........",
+]
+
 pub fn draw(period: Period, faces_west: Bool) -> Frame {
+  paint(pixels(period), palette.period(period), faces_west)
+}
+
+pub fn draw_geologist() -> Frame { paint(geologist, palette.foam, faces_west: false) }
+
+fn paint(picture: [Str], hide: Color, faces_west: Bool) -> Frame {
   var frame = Frame.new((columns, rows))
-  picture = pixels(period)
   for row in 0..rows {
     for column in 0..columns {
       at = if faces_west { columns - 1 - column } else { column }
-      upper = color_of(picture[2 * row].bytes[at], period)
-      lower = color_of(picture[2 * row + 1].bytes[at], period)
+      upper = color_of(picture[2 * row].bytes[at], hide)
+      lower = color_of(picture[2 * row + 1].bytes[at], hide)
 
       // The glyphs alone give the outline, for a terminal without color.
       (glyph, style) = match (upper, lower) {
@@ -95,9 +114,9 @@ pub fn draw(period: Period, faces_west: Bool) -> Frame {
   frame
 }
 
-fn color_of(pixel: u8, period: Period) -> Color? {
+fn color_of(pixel: u8, hide: Color) -> Color? {
   match pixel {
-    '#' => palette.period(period)
+    '#' => hide
     '+' => palette.bone
     else => none
   }

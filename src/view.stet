@@ -2,6 +2,8 @@
 import extra/term_ui as ui
 import extra/tui { Frame }
 import ./app { App }
+import ./ending { Ending }
+import ./ending_view
 import ./game { Game }
 import ./grid { Direction }
 import ./map_view
@@ -11,12 +13,15 @@ import ./periods
 
 const screen_columns = 80
 const screen_rows = 24
+const panel_column = map_view.width + 1
 const news_row = 22
 const keys_row = 23
 
 // How long a tick lasts if the player does nothing. A pause for a bed passes faster.
 const idle_tick = 500ms
 const busy_tick = 130ms
+
+const ending_beat = 90ms
 
 table keys_for(direction: Direction) -> [tui.Key; 3] {
   :north => [:up, :char('w'), :char('k')]
@@ -34,7 +39,11 @@ pub fn show(edit state: App) {
       return ui.text("Make the terminal at least {screen_columns} by {screen_rows}, or q to quit.")
     }
 
-    play(edit state)
+    match state.stage {
+      :playing => play(edit state)
+      :over(_) => watch(edit state)
+    }
+
     ui.canvas((edit frame) => {
       frame.put_frame(0, 0, palette.blank(frame.columns, frame.rows))
       left = max(frame.columns - screen_columns, 0) / 2
@@ -47,31 +56,65 @@ pub fn show(edit state: App) {
 fn play(edit state: App) {
   for direction in Direction.all {
     for key in keys_for(direction) {
-      if ui.is_pressed(key) { state.game.act(:walk(direction)) }
+      if ui.is_pressed(key) { state.act(:walk(direction)) }
     }
   }
 
-  if ui.is_pressed(:char(' ')) { state.game.act(:leave_bed) }
-  if ui.is_pressed(:char('.')) { state.game.act(:wait) }
+  if ui.is_pressed(:char(' ')) { state.act(:leave_bed) }
+  if ui.is_pressed(:char('.')) { state.act(:wait) }
 
   // The timer is named after the tick, so it starts again when a step has used that tick up.
   delay = if state.game.busy_for > 0 { busy_tick } else { idle_tick }
-  if ui.after("tick {state.game.tick} {delay}", delay) { state.game.act(:wait) }
+  if ui.after("tick {state.game.tick} {delay}", delay) { state.act(:wait) }
+}
+
+fn watch(edit state: App) {
+  if edit state.stage is :over(scene) and not scene.is_done() {
+    if ui.every("ending", ending_beat) { scene.advance() }
+    if ui.is_pressed(:enter) { scene.skip() }
+    return
+  }
+
+  if ui.is_pressed(:char('r')) { state = App.new(state.seed) }
+  if ui.is_pressed(:char('n')) { state = App.new(app.random_seed()) }
 }
 
 fn draw(state: App) -> Frame {
   var frame = palette.blank(screen_columns, screen_rows)
-  draw_timeline(edit frame, state.game)
-  frame.put_frame(0, 1, map_view.draw(state.game))
-  frame.put_frame(map_view.width + 1, 1, panel.draw(state.game))
-  frame.put(1, news_row, news_text(state.game), palette.ink())
-  draw_keys(edit frame, [
-    ("arrows", "walk"),
-    ("space", "leave a bed"),
-    (".", "wait"),
-    ("q", "quit"),
-  ])
+  match state.stage {
+    :playing => {
+      draw_game(edit frame, state.game)
+      draw_keys(edit frame, [
+        ("arrows", "walk"),
+        ("space", "leave a bed"),
+        (".", "wait"),
+        ("q", "quit"),
+      ])
+    }
+    :over(scene) => draw_ending(edit frame, state, scene)
+  }
+
   frame
+}
+
+fn draw_game(edit frame: Frame, current: Game) {
+  draw_timeline(edit frame, current)
+  frame.put_frame(0, 1, map_view.draw(current))
+  frame.put_frame(panel_column, 1, panel.draw(current))
+  frame.put(1, news_row, news_text(current), palette.ink())
+}
+
+fn draw_ending(edit frame: Frame, state: App, scene: Ending) {
+  frame.put(1, 0, ending_view.headline(scene), palette.ink(palette.foam, bold: true))
+  frame.put(panel_column, 0, "World {state.seed}", palette.ink(palette.ash))
+  frame.put_frame(0, 1, ending_view.draw_map(state.game, scene))
+  frame.put_frame(panel_column, 1, ending_view.draw_panel(state.game, scene))
+  frame.put(1, news_row, ending_view.caption(state.game, scene), palette.ink(bold: scene.is_done()))
+  if scene.is_done() {
+    draw_keys(edit frame, [("r", "try this world again"), ("n", "new world"), ("q", "quit")])
+  } else {
+    draw_keys(edit frame, [("enter", "skip to the score"), ("q", "quit")])
+  }
 }
 
 // The periods as a bar that fills up, as wide as the map.
@@ -83,7 +126,7 @@ fn draw_timeline(edit frame: Frame, current: Game) {
   }
 
   age = "{periods.million_years_ago(current.tick)} million yrs ago"
-  frame.put(map_view.width + 1, 0, age, palette.ink(bold: true))
+  frame.put(panel_column, 0, age, palette.ink(bold: true))
 }
 
 fn draw_keys(edit frame: Frame, keys: [(Str, Str)]) {
@@ -95,7 +138,6 @@ fn draw_keys(edit frame: Frame, keys: [(Str, Str)]) {
 }
 
 fn news_text(current: Game) -> Text {
-  if current.is_over() { return "{current.survey().score()} coasts are rejoined." }
   match current.news {
     :period_began(period) => "It's the {period.title}, and your herd are {period.creature}s."
     :broke_away(plate) =>

@@ -56,3 +56,45 @@ test "the clock stops while the terminal is too small" {
   player.idle(1s)
   expect player.state.game.tick == 0
 }
+
+// Plays these keys, and then lets the rest of time go by.
+fn Player.finish(edit self, keys: Str) -> Text {
+  _ = @press(keys)
+  while @state.stage is :playing { @state.act(:wait) }
+  @look()
+}
+
+test "at the end, the geologist shows each join and then the score" {
+  var player = Player.new()
+  expect player.finish("ss s ").contains("Score 0 of 20")
+  player.idle(3s)
+  expect player.look().contains("coast H by 1 matching bed. Right!")
+  expect player.look().contains("Score 2 of 20")
+  player.idle(2s)
+  expect player.look().contains("2 of 20 coasts rejoined, 18 with no match.")
+}
+
+test "the ending owns up to ties and wrong joins" {
+  (keys, summary) = each(
+    ("ss s ddd ", "0 of 20 coasts rejoined, 3 left in a tie, 17 with no match."),
+    ("ss sddd ", "0 of 20 coasts rejoined, 2 joined wrongly, 18 with no match."),
+    ("", "0 of 20 coasts rejoined, 20 with no match."),
+  )
+
+  var player = Player.new()
+  _ = player.finish(keys)
+  expect player.press("\r").contains(summary)
+}
+
+test "keys that were meant for the herd don't skip the ending" {
+  var player = Player.new()
+  _ = player.finish("ss s ")
+  expect player.press("wasd .rn").contains("skip to the score")
+}
+
+test "after the score, the same world can be played afresh" {
+  var player = Player.new()
+  _ = player.finish("ss s ")
+  expect player.press("\rr").contains("299 million")
+  expect player.state.seed == 1 and player.state.game.record.beds.is_empty()
+}
