@@ -1,4 +1,5 @@
 import random
+import ./bot
 
 fn Game.wait_until(edit self, tick: Int) {
   while @tick < tick { @act(:wait) }
@@ -116,3 +117,5 @@ test "an island carries the herd from shore to shore, and holds no bed" {
   rift = game.earth.map.rifts[game.earth.islands[number].rift]
   expect rift.coasts.all(coast => shores.has(coast.plate))
 }
+
+test "a simple plan rejoins most coasts" { expect bot.play(each(0..4)).game.survey().score() >= 14 }

@@ -1,9 +1,10 @@
 // A Session runs the view with no terminal.
+import ./bot
 
 type Player { state: App, session: ui.Session }
 
-fn Player.new() -> Player {
-  var player = Player { state: App.new(1), session: ui.Session.new((80, 24)) }
+fn Player.new(seed: Int = 1) -> Player {
+  var player = Player { state: App.new(seed), session: ui.Session.new((80, 24)) }
   _ = player.look()
   player
 }
@@ -97,4 +98,21 @@ test "after the score, the same world can be played afresh" {
   _ = player.finish("ss s ")
   expect player.press("\rr").contains("299 million")
   expect player.state.seed == 1 and player.state.game.record.beds.is_empty()
+}
+
+table key_for(action: game.Action) -> Str {
+  :wait         => "."
+  :leave_bed    => " "
+  :walk(:north) => "w"
+  :walk(:east)  => "d"
+  :walk(:south) => "s"
+  :walk(:west)  => "a"
+}
+
+test "a perfect game can be typed in, and ends with Pangaea" {
+  var player = Player.new(seed: 14)
+  _ = player.press(bot.play(14).actions.map(action => key_for(action)).join(""))
+  shown = player.press("\r")
+  expect shown.contains("20 of 20 coasts rejoined.") and shown.contains("Pangaea")
+  expect shown.count("✓") == 10 and not shown.contains("><")
 }
