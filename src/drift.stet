@@ -57,10 +57,9 @@ pub fn plan(map: Pangaea, edit rng: Rng) -> Drift {
 // The shift that takes a plate straight out from the map's center, as far as it fits. A plate in
 // the middle stays where it is.
 fn goal_of(plate: Plate) -> Point {
-  center = Point { x: grid.columns / 2, y: grid.rows / 2 }
-  if plate.spots.has(center) { return grid.no_shift }
+  if plate.spots.has(grid.center) { return grid.no_shift }
 
-  outward = grid.middle_of(plate.spots).minus(center)
+  outward = grid.middle_of(plate.spots).minus(grid.center)
   Point {
     x: farthest(outward.x, x => fits_on_map(plate, Point { x, y: 0 })),
     y: farthest(outward.y, y => fits_on_map(plate, Point { x: 0, y })),

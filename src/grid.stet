@@ -8,6 +8,8 @@ pub data Point { x: Int, y: Int }
 
 pub const no_shift = Point { x: 0, y: 0 }
 
+pub const center = Point { x: columns / 2, y: rows / 2 }
+
 pub table Direction | shift: Point {
   north             | Point { x: 0, y: -1 }
   east              | Point { x: 1, y: 0 }

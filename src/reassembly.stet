@@ -56,8 +56,8 @@ fn slide(edit shifts: List<Point>, groups: [Size], group: Size, by: Point) {
   }
 }
 
-// Where to put a new group: on the map if it fits, then clear of the other land, and then as near
-// as it can be to where its plates were `before`.
+// Where to put a new group: on the map if it fits, then clear of the other land, and then near to
+// where its plates were `before`. The larger the group, the more it's drawn to the center.
 fn best_nudge(
   map: Pangaea,
   before: [Point],
@@ -87,7 +87,8 @@ fn best_nudge(
     off_map = tiles.count(tile => not tile.plus(nudge).is_on_map())
     in_the_way = tiles.count(tile => crowded.get(tile.plus(nudge)) is not none)
     travel = members.sum(plate => shifts[plate].plus(nudge).steps_to(before[plate]).pow(2))
-    (off_map, in_the_way, travel)
+    off_center = members.size * middle.plus(nudge).steps_to(grid.center)
+    (off_map, in_the_way, travel + off_center.pow(2))
   })
 
   best else panic("the map has no tiles")

@@ -19,7 +19,7 @@ fn plan_for(earth: World, pairs: [(Size, Size, Period, Size)]) -> List<Join> {
   plan(earth.map, today(earth), Survey.new(earth.map, beds))
 }
 
-test "when every coast is rejoined, the supercontinent is whole again and on the map" {
+test "when every coast is rejoined, the supercontinent is whole again in the middle of the map" {
   earth = World.new(each(0..6))
   joins = plan_for(
     earth,
@@ -28,7 +28,7 @@ test "when every coast is rejoined, the supercontinent is whole again and on the
   expect joins.map(join => join.shared_beds) == [2, 2, 2, 2, 2, 1, 1, 1, 1, 1]
 
   shifts = joins[9].shifts
-  expect shifts.all(shift => shift == shifts[0])
+  expect shifts.all(shift => shift == shifts[0]) and shifts[0].steps_to(grid.no_shift) <= 2
   expect earth.map.plates.all(plate => plate.spots.all(spot => spot.plus(shifts[0]).is_on_map()))
 }
 
