@@ -5,15 +5,23 @@ import ./game { Action, Game }
 // Random worlds have short numbers, which are easy to pass on.
 const random_worlds = 100_000
 
-pub type Stage = playing | over(Ending)
+// The clock runs only while playing.
+pub type Stage = reading | playing | paused | over(Ending)
 
-pub data App { seed: Int, game: Game, stage: Stage = :playing }
+pub data App { seed: Int, game: Game, stage: Stage }
 
-pub fn App.new(seed: Int) -> App { App { seed, game: Game.new(seed) } }
+pub fn App.new(seed: Int, stage: Stage = :reading) -> App {
+  App { seed, game: Game.new(seed), stage }
+}
 
 pub fn random_seed() -> Int { Random.below(random_worlds) }
 
 pub fn App.act(edit self, action: Action) {
   @game.act(action)
   if @game.is_over() { @stage = :over(Ending.new(@game)) }
+}
+
+pub fn App.end_early(edit self) {
+  @game.wait_to_the_end()
+  @stage = :over(Ending.new(@game))
 }

@@ -9,7 +9,7 @@ import ./panel
 import ./portraits
 import ./survey { Verdict }
 
-// A plate is gray until it's joined to another. Where a wrong join piles up land, there's a cross.
+// A plate is gray until one of its coasts is joined. Land that a wrong join piles up is marked red.
 pub fn draw_map(finished: Game, scene: Ending) -> Frame {
   map = finished.earth.map
   var land = Layer.new<(Size, Point)>(), clashes = List<Point>()

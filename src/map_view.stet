@@ -3,12 +3,14 @@ import extra/tui { Frame, Style }
 import ./game { Game }
 import ./grid { Direction, Point }
 import ./palette
+import ./periods { Period }
 
 pub const width = 2 * grid.columns
 
 // A strip of bridge is awash for this many ticks before it sinks.
 const warning_ticks = 14
 
+pub const bridge_style = Style { color: palette.sand, background: palette.mud }
 pub const island_style = Style { color: palette.palm, background: palette.sand }
 
 const ground_textures: [Str; 7] = [". ", " .", "' ", " ,", "\" ", " .", ", "]
@@ -77,7 +79,7 @@ pub fn draw_spot(
 
 fn draw_bridge(edit frame: Frame, tile: Point, ticks_left: Int) {
   if ticks_left > warning_ticks {
-    put_tile(edit frame, tile, "░░", Style { color: palette.sand, background: palette.mud })
+    put_tile(edit frame, tile, "░░", bridge_style)
   } else {
     background = if ticks_left % 2 == 0 { palette.mud } else { palette.wave }
     put_tile(edit frame, tile, "≈≈", Style { color: palette.foam, background })
@@ -100,8 +102,11 @@ fn draw_herd(edit frame: Frame, current: Game) {
   }
 
   head = if current.busy_for > 0 { "z" } else { "@" }
-  style = Style { color: palette.night, background: palette.period(period), bold: true }
-  put_tile(edit frame, current.herd.leader, reptile(current, head), style)
+  put_tile(edit frame, current.herd.leader, reptile(current, head), leader_style(period))
+}
+
+pub fn leader_style(period: Period) -> Style {
+  Style { color: palette.night, background: palette.period(period), bold: true }
 }
 
 fn reptile(current: Game, head: Str) -> Text {

@@ -74,13 +74,20 @@ pub fn draw_rift(edit frame: Frame, current: Game, findings: Survey, rift: Size,
 
   frame.put(0, ledger_row + rift, "{map_view.rift_letter(rift)}", letter)
   frame.append(if is_marked { "▸" } else { " " }, palette.ink())
-  draw_beds(edit frame, findings.counts[2 * rift], current.earth.map.coast(2 * rift).plate)
+  draw_beds(edit frame, listed(findings.counts[2 * rift]), current.earth.map.coast(2 * rift).plate)
   frame.append("│", palette.ink(palette.ash))
-  draw_beds(edit frame, findings.counts[2 * rift + 1], current.earth.map.coast(2 * rift + 1).plate)
+  draw_beds(
+    edit frame,
+    listed(findings.counts[2 * rift + 1]),
+    current.earth.map.coast(2 * rift + 1).plate,
+  )
 }
 
-fn draw_beds(edit frame: Frame, counts: Counts, plate: Size) {
-  beds = Period.all.flat_map(period => List.filled(counts[Int(period)], period))
+fn listed(counts: Counts) -> List<Period> {
+  Period.all.flat_map(period => List.filled(counts[Int(period)], period))
+}
+
+pub fn draw_beds(edit frame: Frame, beds: [Period], plate: Size) {
   background = palette.plate_tints[plate].darker()
   for at in 0..marks_per_coast {
     if at == marks_per_coast - 1 and beds.size > marks_per_coast {

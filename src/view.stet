@@ -6,6 +6,7 @@ import ./ending { Ending }
 import ./ending_view
 import ./game { Game }
 import ./grid { Direction }
+import ./help
 import ./map_view
 import ./palette
 import ./panel
@@ -32,15 +33,23 @@ table keys_for(direction: Direction) -> [tui.Key; 3] {
 
 // This runs again after every key or timer, so change the state only inside a handler.
 pub fn show(edit state: App) {
-  if ui.is_pressed(:char('q')) { ui.quit() }
   ui.with_size((columns, rows) => {
+    is_too_small = columns < screen_columns or rows < screen_rows
+
+    // Q is next to W and A, so in mid-game it only pauses.
+    if (is_too_small or state.stage is not :playing) and ui.is_pressed(:char('q')) { ui.quit() }
+
     // The clock stops too, since nobody could play.
-    if columns < screen_columns or rows < screen_rows {
+    if is_too_small {
       return ui.text("Make the terminal at least {screen_columns} by {screen_rows}, or q to quit.")
     }
 
     match state.stage {
+      :reading => if is_any_pressed([:enter, :char(' '), :char('?'), :escape]) {
+        state.stage = :playing
+      }
       :playing => play(edit state)
+      :paused => pause(edit state)
       :over(_) => watch(edit state)
     }
 
@@ -53,19 +62,27 @@ pub fn show(edit state: App) {
   })
 }
 
+fn is_any_pressed(keys: [tui.Key]) -> Bool { keys.any(key => ui.is_pressed(key)) }
+
 fn play(edit state: App) {
   for direction in Direction.all {
-    for key in keys_for(direction) {
-      if ui.is_pressed(key) { state.act(:walk(direction)) }
-    }
+    if is_any_pressed(keys_for(direction)) { state.act(:walk(direction)) }
   }
 
   if ui.is_pressed(:char(' ')) { state.act(:leave_bed) }
   if ui.is_pressed(:char('.')) { state.act(:wait) }
+  if ui.is_pressed(:char('?')) { state.stage = :reading }
+  if is_any_pressed([:char('p'), :char('q'), :escape]) { state.stage = :paused }
 
   // The timer is named after the tick, so it starts again when a step has used that tick up.
   delay = if state.game.busy_for > 0 { busy_tick } else { idle_tick }
   if ui.after("tick {state.game.tick} {delay}", delay) { state.act(:wait) }
+}
+
+fn pause(edit state: App) {
+  if is_any_pressed([:char('p'), :enter, :char(' '), :escape]) { state.stage = :playing }
+  if ui.is_pressed(:char('?')) { state.stage = :reading }
+  if ui.is_pressed(:char('g')) { state.end_early() }
 }
 
 fn watch(edit state: App) {
@@ -75,19 +92,33 @@ fn watch(edit state: App) {
     return
   }
 
-  if ui.is_pressed(:char('r')) { state = App.new(state.seed) }
-  if ui.is_pressed(:char('n')) { state = App.new(app.random_seed()) }
+  if ui.is_pressed(:char('r')) { state = App.new(state.seed, :playing) }
+  if ui.is_pressed(:char('n')) { state = App.new(app.random_seed(), :playing) }
 }
 
 fn draw(state: App) -> Frame {
   var frame = palette.blank(screen_columns, screen_rows)
   match state.stage {
+    :reading => {
+      help.draw(edit frame, state.seed)
+      draw_keys(edit frame, [("enter", "play"), ("q", "quit")])
+    }
     :playing => {
-      draw_game(edit frame, state.game)
+      draw_game(edit frame, state.game, news_text(state.game))
       draw_keys(edit frame, [
         ("arrows", "walk"),
         ("space", "leave a bed"),
         (".", "wait"),
+        ("?", "help"),
+        ("p", "pause or quit"),
+      ])
+    }
+    :paused => {
+      draw_game(edit frame, state.game, "Paused. The continents will wait for you.")
+      draw_keys(edit frame, [
+        ("p", "go on"),
+        ("g", "skip to the geologist"),
+        ("?", "help"),
         ("q", "quit"),
       ])
     }
@@ -97,11 +128,11 @@ fn draw(state: App) -> Frame {
   frame
 }
 
-fn draw_game(edit frame: Frame, current: Game) {
+fn draw_game(edit frame: Frame, current: Game, news: Str) {
   draw_timeline(edit frame, current)
   frame.put_frame(0, 1, map_view.draw(current))
   frame.put_frame(panel_column, 1, panel.draw(current))
-  frame.put(1, news_row, news_text(current), palette.ink())
+  frame.put(1, news_row, news, palette.ink())
 }
 
 fn draw_ending(edit frame: Frame, state: App, scene: Ending) {

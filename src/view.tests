@@ -1,10 +1,11 @@
 // A Session runs the view with no terminal.
+import random
 import ./bot
 
 type Player { state: App, session: ui.Session }
 
 fn Player.new(seed: Int = 1) -> Player {
-  var player = Player { state: App.new(seed), session: ui.Session.new((80, 24)) }
+  var player = Player { state: App.new(seed, :playing), session: ui.Session.new((80, 24)) }
   _ = player.look()
   player
 }
@@ -58,12 +59,8 @@ test "the clock stops while the terminal is too small" {
   expect player.state.game.tick == 0
 }
 
-// Plays these keys, and then lets the rest of time go by.
-fn Player.finish(edit self, keys: Str) -> Text {
-  _ = @press(keys)
-  while @state.stage is :playing { @state.act(:wait) }
-  @look()
-}
+// Plays these keys, and then skips to the geologist.
+fn Player.finish(edit self, keys: Str) -> Text { @press("{keys}pg") }
 
 test "at the end, the geologist shows each join and then the score" {
   var player = Player.new()
@@ -115,4 +112,58 @@ test "a perfect game can be typed in, and ends with Pangaea" {
   shown = player.press("\r")
   expect shown.contains("20 of 20 coasts rejoined.") and shown.contains("Pangaea")
   expect shown.count("✓") == 10 and not shown.contains("><")
+}
+
+test "the clock stands still on the title page, in the help and in a pause" {
+  (stage, keys, shown) = each(
+    (app.Stage.reading, "", "F O S S I L"),
+    (app.Stage.playing, "?", "F O S S I L"),
+    (app.Stage.playing, "p", "Paused"),
+  )
+
+  var player = Player.new()
+  player.state.stage = stage
+  expect player.press("{keys}dd.").contains(shown)
+  player.idle(1s)
+  expect player.state.game.tick == 0
+
+  expect player.press(" ").contains("leave a bed") and player.state.game.record.beds.is_empty()
+  player.idle(1s)
+  expect player.state.game.tick == 2
+}
+
+test "one stray q doesn't throw a game away" {
+  var player = Player.new()
+  expect player.press("q").contains("Paused") and not player.session.has_quit()
+  _ = player.press("q")
+  expect player.session.has_quit()
+}
+
+test "the geologist comes by itself when time runs out" {
+  var player = Player.new()
+  _ = player.press(".".repeat(periods.last_tick - 1))
+  player.idle(600ms)
+  expect player.look().contains("The geologist")
+}
+
+test "any keys at any size lead to a score" {
+  seed = each(0..6)
+  var player = Player.new(seed), rng = random.new(seed)
+  keys = "wwwaaasssddd    .p?\rx".char_list()
+  while player.state.stage is not :over(_) {
+    if rng.below(100) == 0 {
+      player.session.resize((rng.below(200), rng.below(60)))
+      _ = player.look()
+      player.session.resize((80, 24))
+    }
+
+    _ = player.press("{keys[rng.below(keys.size)]}")
+  }
+
+  for _ in 0..60 {
+    player.session.advance(ending_beat)
+    _ = player.look()
+  }
+
+  expect player.press("\r").contains("{player.state.game.survey().score()} of 20 coasts rejoined")
 }
