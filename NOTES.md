@@ -12,3 +12,16 @@
 5. My herd is never left standing in the sea, or marooned for good.
 6. Every world is fair: continents never run over each other, and each rift can be crossed until its bridge sinks.
 7. However the game ends, I get my terminal back.
+
+## Other rules
+- A game runs from 299 to 23 million years ago, over five periods. Left alone, a million years pass each second.
+- A world has six continents and ten rifts, and its number settles all of its history.
+- A tile holds one bed. A bed can be left inland, where it counts for nothing, but not on a bridge or an island.
+- A bed belongs to the period in which it was begun. A key pressed while the herd rests first finishes the rest.
+- A tile that touches two rifts counts for the shorter one, whose letter it shows.
+- A refused step or bed takes no time.
+- If the ground sinks under the herd, it's put on the nearest land and loses five million years. It never dies.
+- Every bridge outlasts the Permian, and all are gone by the end of the Cretaceous. Five of them leave an island, which crosses its rift every nine million years.
+- A wrong join costs nothing, but it uses up both coasts.
+- The reassembled map shows the strongest joins first. It uses the coasts' outlines to fit them together, but only after the joins are decided. A join within land that's already in one piece moves nothing.
+- The clock stops in the help, in a pause, and while the terminal is too small. Nothing is saved.
