@@ -1,8 +1,9 @@
-import arrays
 import ./geologist { Counts }
 
 fn counts_of(beds: [Period]) -> Counts {
-  arrays.map([0, 1, 2, 3, 4], period => beds.count(bed => Int(bed) == period))
+  var counts: Counts = [0; 5]
+  for period in beds { counts[Int(period)] += 1 }
+  counts
 }
 
 test "the geologist does what each lesson says" {

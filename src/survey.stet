@@ -1,5 +1,4 @@
 // Counts the beds on each coast for the geologist, and then marks the answer against the true map.
-import arrays
 import ./fossils { Bed }
 import ./geologist { Counts, Partners }
 import ./pangaea { Coast, Pangaea }
@@ -17,11 +16,12 @@ pub fn Survey.new(map: Pangaea, beds: [Bed]) -> Survey {
 }
 
 fn count_beds(coast: Coast, beds: [Bed]) -> Counts {
-  arrays.map([0, 1, 2, 3, 4], period => {
-    beds.count(bed => {
-      Int(bed.period) == period and bed.plate == coast.plate and coast.spots.has(bed.spot)
-    })
-  })
+  var counts: Counts = [0; 5]
+  for bed in beds {
+    if bed.plate == coast.plate and coast.spots.has(bed.spot) { counts[Int(bed.period)] += 1 }
+  }
+
+  counts
 }
 
 pub fn Survey.verdict(self, coast: Size) -> Verdict {
