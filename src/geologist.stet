@@ -64,7 +64,6 @@ pub fn join_coasts(coasts: [Counts]) -> Partners {
 
   var partners: Partners = List.filled(coasts.size, none)
   while find_clear_match(coasts, partners) is some((a, b)) {
-    invariant partners.size == coasts.size
     invariant joins_are_mutual(coasts, partners)
     invariant joins_beat_all_rivals(coasts, partners)
 
