@@ -2,8 +2,8 @@
 // takes the outer strips first, so the bridge narrows until it's gone.
 import random { Rng }
 import ./drift { Drift }
-import ./pangaea { Pangaea, Rift }
-import ./periods { last_tick }
+import ./pangaea { Pangaea, Rift, Seam }
+import ./periods { Tick, last_tick }
 
 // How long a bridge lasts once its rift has opened, in ticks.
 const shortest_life = 110
@@ -23,7 +23,8 @@ pub fn Bridge.spine(self) -> Size {
 
 pub fn Bridge.gone_at(self) -> Int { @sinks[@spine()] }
 
-// Returns none if the rift's plates stay too close for the sea to come between them in time.
+// Returns none if the rift's plates stay too close for the sea to come between them in time, or if
+// another plate would drift across the spine.
 pub fn plan(map: Pangaea, motion: Drift, rift: Rift, edit rng: Rng) -> Bridge? {
   opens = try opening(motion, rift)
   lived = opens + rng.between(shortest_life, longest_life)
@@ -31,11 +32,26 @@ pub fn plan(map: Pangaea, motion: Drift, rift: Rift, edit rng: Rng) -> Bridge? {
   if gone > latest_sinking { return none }
 
   spine = rng.between(1, rift.seams.size - 2)
+  if not stays_clear(map, motion, rift, rift.seams[spine], gone) { return none }
+
   sinks = List.filled_by(rift.seams.size, seam => {
     max(gone - (seam - spine).abs() * ticks_between_strips, opens + ticks_between_strips)
   })
 
   Bridge { opens, sinks }
+}
+
+// Whether the other plates keep off a seam's strip until it sinks.
+fn stays_clear(map: Pangaea, motion: Drift, rift: Rift, seam: Seam, sinks: Tick) -> Bool {
+  for tick in 0..sinks {
+    strip = motion.stretch(rift, seam, tick)
+    for plate in 0..map.plates.size {
+      if rift.borders(plate) { continue }
+      if strip.any(tile => motion.covers(map, plate, tile, tick)) { return false }
+    }
+  }
+
+  true
 }
 
 fn opening(motion: Drift, rift: Rift) -> Int? {

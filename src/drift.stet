@@ -18,6 +18,11 @@ pub fn Drift.locate(self, plate: Size, spot: Point, tick: Tick) -> Point {
   spot.plus(@shift(plate, tick))
 }
 
+// Whether a plate is on this tile at this tick.
+pub fn Drift.covers(self, map: Pangaea, plate: Size, tile: Point, tick: Tick) -> Bool {
+  map.plates[plate].spots.has(tile.minus(@shift(plate, tick)))
+}
+
 // The tiles from one side of a seam to the other. The first and the last are on the rift's plates.
 pub fn Drift.stretch(self, rift: Rift, seam: Seam, tick: Tick) -> List<Point> {
   grid.path(

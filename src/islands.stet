@@ -49,8 +49,8 @@ fn Island.stays_afloat(self, map: Pangaea, motion: Drift) -> Bool {
 fn Island.lane(self, map: Pangaea, motion: Drift, tick: Tick) -> List<Point>? {
   rift = map.rifts[@rift]
   line = motion.stretch(rift, @seam, tick)
-  near = try line.find_last_where(tile => covers(map, motion, rift.coasts[0].plate, tile, tick))
-  far = try line.find_where(tile => covers(map, motion, rift.coasts[1].plate, tile, tick))
+  near = try line.find_last_where(tile => motion.covers(map, rift.coasts[0].plate, tile, tick))
+  far = try line.find_where(tile => motion.covers(map, rift.coasts[1].plate, tile, tick))
   if far <= near + 1 { return none }
 
   water = line[near + 1..far]
@@ -77,14 +77,10 @@ pub fn Island.carry(self, map: Pangaea, motion: Drift, tile: Point, tick: Tick) 
 
 fn is_water(map: Pangaea, motion: Drift, tile: Point, tick: Tick) -> Bool {
   for plate in 0..map.plates.size {
-    if covers(map, motion, plate, tile, tick) { return false }
+    if motion.covers(map, plate, tile, tick) { return false }
   }
 
   tile.is_on_map()
-}
-
-fn covers(map: Pangaea, motion: Drift, plate: Size, tile: Point, tick: Tick) -> Bool {
-  map.plates[plate].spots.has(tile.minus(motion.shift(plate, tick)))
 }
 
 // How far across an island of this age is, from 0 to `ticks_at_sea`. It sets out from halfway.

@@ -30,6 +30,10 @@ pub data Coast { plate: Size, spots: List<Point> }
 // The seams are in order along the crack.
 pub data Rift { coasts: [Coast; 2], seams: List<Seam> }
 
+pub fn Rift.borders(self, plate: Size) -> Bool {
+  plate == @coasts[0].plate or plate == @coasts[1].plate
+}
+
 pub data Pangaea { plates: List<Plate>, rifts: List<Rift> }
 
 // Coasts are numbered rift by rift, so that rift r has coasts 2r and 2r + 1.

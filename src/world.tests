@@ -15,8 +15,9 @@ fn can_cross(world: World, rift: Size, tick: Tick) -> Bool {
   land.has(world.motion.locate(far.plate, far.spots[0], tick))
 }
 
+// In the first drafts of worlds 31, 127, 185 and 255, a third plate drifts across a bridge.
 test "a rift can be crossed on foot until its bridge is gone" {
-  world = World.new(each(0..8))
+  world = World.new(each(0, 1, 2, 3, 4, 5, 6, 7, 31, 127, 185, 255))
   for rift, bridge in world.bridges {
     for tick in 0..bridge.gone_at() { expect can_cross(world, rift, tick) }
   }
@@ -68,7 +69,6 @@ test "no continent is cut off, even when all the bridges are gone" {
   for plate in 0..6 { expect plates_in_reach(world, plate, 490).size >= 2 }
 }
 
-// In worlds 255 and 933, there's land across one of the widest rifts.
 test "an island always has water to float in, and never jumps" {
   world = World.new(each(0, 1, 2, 3, 4, 5, 6, 7, 255, 933))
   for island in world.islands {
