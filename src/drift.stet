@@ -37,6 +37,9 @@ pub fn Drift.gap(self, rift: Rift, tick: Tick) -> Int {
 }
 
 pub fn plan(map: Pangaea, edit rng: Rng) -> Drift {
+  proved require pangaea.share_no_spot(map.plates)
+  claim result.keeps_apart(map.plates)
+
   goals = map.plates.map(plate => goal_of(plate))
   var leavers =
     List.filled_by(goals.size, plate => plate).filter(plate => goals[plate] != grid.no_shift)
@@ -44,7 +47,12 @@ pub fn plan(map: Pangaea, edit rng: Rng) -> Drift {
 
   var now = List.filled(goals.size, grid.no_shift), shifts = List<List<Point>>()
   for tick in 0..=last_tick {
+    invariant shifts.size == tick and are_apart(map.plates, now)
+    invariant every earlier in shifts { are_apart(map.plates, earlier) }
+
     for turn, plate in leavers {
+      invariant are_apart(map.plates, now)
+
       since = tick - first_departure - turn * ticks_between_departures
       if since < 0 or since % ticks_per_shift != 0 { continue }
       options = shifts_toward(now[plate], goals[plate])
@@ -93,11 +101,61 @@ fn shifts_toward(now: Point, goal: Point) -> List<Point> {
 }
 
 fn has_room(map: Pangaea, shifts: [Point], mover: Size, shift: Point) -> Bool {
+  require shifts.size == map.plates.size, mover < map.plates.size
+  claim if result {
+    every other in 0..map.plates.size {
+      if other != mover {
+        misses(map.plates[mover], shift, map.plates[other], shifts[other])
+      }
+    }
+  }
+
   var others = Layer.new<Size>()
   for number, plate in map.plates {
+    invariant every done in 0..number {
+      if done != mover { marks(others, map.plates[done].spots, shifts[done]) }
+    }
+
     if number == mover { continue }
-    for spot in plate.spots { others.put(spot.plus(shifts[number]), number) }
+    for at, spot in plate.spots {
+      invariant every done in 0..number {
+        if done != mover { marks(others, map.plates[done].spots, shifts[done]) }
+      }
+
+      invariant marks(others, plate.spots[..at], shifts[number])
+
+      others.put(spot.plus(shifts[number]), number)
+    }
   }
 
   map.plates[mover].spots.all(spot => others.get(spot.plus(shift)) is none)
+}
+
+// The terms that the claims use.
+
+// At no tick is any tile under two plates.
+pub spec fn Drift.keeps_apart(self, plates: [Plate]) -> Bool {
+  @shifts.size == last_tick + 1 and every now in @shifts { are_apart(plates, now) }
+}
+
+spec fn are_apart(plates: [Plate], shifts: [Point]) -> Bool {
+  shifts.size == plates.size and every one in 0..plates.size {
+    every other in 0..plates.size {
+      if one != other {
+        misses(plates[one], shifts[one], plates[other], shifts[other])
+      }
+    }
+  }
+}
+
+spec fn misses(one: Plate, shift: Point, other: Plate, other_shift: Point) -> Bool {
+  every a in one.spots {
+    every b in other.spots {
+      a.x + shift.x != b.x + other_shift.x or a.y + shift.y != b.y + other_shift.y
+    }
+  }
+}
+
+spec fn marks(layer: Layer<Size>, spots: [Point], shift: Point) -> Bool {
+  every spot in spots { layer.at(spot.x + shift.x, spot.y + shift.y) is not none }
 }

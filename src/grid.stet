@@ -53,12 +53,17 @@ pub fn path(from: Point, to: Point) -> List<Point> {
 }
 
 // A value, or none, for each tile of the map.
-pub type Layer<T> { cells: List<T?> }
+pub type Layer<T> { cells: List<T?> } where cells.size == columns * rows
 
 pub fn Layer.new<T: Copy>() -> Layer<T> { Layer { cells: List.filled(columns * rows, none) } }
 
 pub fn Layer.get<T: Copy>(self, at: Point) -> T? {
   if at.is_on_map() { @cells[at.y * columns + at.x] } else { none }
+}
+
+// The same as `get`, for claims, whose sums needn't fit in a Point.
+pub spec fn Layer.at<T: Copy>(self, x: Int, y: Int) -> T? {
+  if 0 <= x < columns and 0 <= y < rows { @cells[y * columns + x] } else { none }
 }
 
 pub fn Layer.put(edit self, at: Point, take value: T) {

@@ -36,6 +36,16 @@ pub fn Rift.borders(self, plate: Size) -> Bool {
 
 pub data Pangaea { plates: List<Plate>, rifts: List<Rift> }
 
+pub spec fn share_no_spot(plates: [Plate]) -> Bool {
+  every one in 0..plates.size {
+    every other in 0..plates.size {
+      if one != other {
+        every spot in plates[one].spots { not plates[other].spots.has(spot) }
+      }
+    }
+  }
+}
+
 // Coasts are numbered rift by rift, so that rift r has coasts 2r and 2r + 1.
 pub fn Pangaea.coast(self, number: Size) -> read Coast { @rifts[number / 2].coasts[number % 2] }
 
@@ -54,15 +64,27 @@ pub fn Pangaea.coast_at(self, spot: Point) -> Size? {
 
 // Cracks supercontinents at random until one makes a good game.
 pub fn generate(edit rng: Rng) -> Pangaea {
+  claim result.plates.size == 6 and result.rifts.size == 10
+  claim share_no_spot(result.plates)
+
   loop {
     if crack(edit rng) is some(found) { return found }
   }
 }
 
 fn crack(edit rng: Rng) -> Pangaea? {
+  claim if result is some(map) {
+    map.plates.size == plate_count and map.rifts.size == rift_count and share_no_spot(map.plates)
+  }
+
   owners = share_out(outline(edit rng), edit rng)
   var plates = List<Plate>()
   for number, name in rng.sample(plate_names, plate_count) {
+    invariant plates.size == number
+    invariant every at in 0..number {
+      every spot in plates[at].spots { owners.get(spot) == at }
+    }
+
     spots = grid.all_points().filter(tile => owners.get(tile) == number)
     first = try spots.first()
     if grid.reachable(first, tile => owners.get(tile) == number).size < spots.size { return none }

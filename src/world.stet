@@ -7,8 +7,17 @@ import ./islands { Island }
 import ./pangaea { Pangaea }
 import ./periods { Tick }
 
-// There's a bridge for each of the map's rifts.
-pub data World { map: Pangaea, motion: Drift, bridges: List<Bridge>, islands: List<Island> }
+pub type World {
+  pub readonly map: Pangaea,
+  pub readonly motion: Drift,
+  pub readonly bridges: List<Bridge>,
+  pub readonly islands: List<Island>,
+}
+  // There's a bridge for each of the map's rifts.
+  claim @map.plates.size == 6 and @map.rifts.size == 10 and @bridges.size == 10
+
+  // Continents never run over each other.
+  claim @motion.keeps_apart(@map.plates)
 
 pub type Ground = plate(number: Size, spot: Point) | bridge(sinks: Int) | island(number: Size)
 
