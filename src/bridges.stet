@@ -21,11 +21,18 @@ pub fn Bridge.spine(self) -> Size {
   @sinks.find_max_by(tick => tick) else panic("a rift has no seams")
 }
 
-pub fn Bridge.gone_at(self) -> Int { @sinks[@spine()] }
+pub fn Bridge.gone_at(self) -> Int {
+  claim @sinks.has(result) and every tick in @sinks { tick <= result }
+
+  @sinks[@spine()]
+}
 
 // Returns none if the rift's plates stay too close for the sea to come between them in time, or if
 // another plate would drift across the spine.
 pub fn plan(map: Pangaea, motion: Drift, rift: Rift, edit rng: Rng) -> Bridge? {
+  proved require motion.keeps_apart(map.plates)
+  claim if result is some(bridge) { bridge.is_sound(map, motion, rift) }
+
   opens = try opening(motion, rift)
   lived = opens + rng.between(shortest_life, longest_life)
   gone = max(lived, last_contact(map, motion, rift) + ticks_between_strips)
@@ -43,6 +50,11 @@ pub fn plan(map: Pangaea, motion: Drift, rift: Rift, edit rng: Rng) -> Bridge? {
 
 // Whether the other plates keep off a seam's strip until it sinks.
 fn stays_clear(map: Pangaea, motion: Drift, rift: Rift, seam: Seam, sinks: Tick) -> Bool {
+  proved require motion.keeps_apart(map.plates)
+  claim if result {
+    every tick in 0..sinks { is_clear(map, motion, rift, seam, tick) }
+  }
+
   for tick in 0..sinks {
     strip = motion.stretch(rift, seam, tick)
     for plate in 0..map.plates.size {
@@ -54,7 +66,7 @@ fn stays_clear(map: Pangaea, motion: Drift, rift: Rift, seam: Seam, sinks: Tick)
   true
 }
 
-fn opening(motion: Drift, rift: Rift) -> Int? {
+fn opening(motion: Drift, rift: Rift) -> Tick? {
   for tick in 0..=last_tick {
     if motion.gap(rift, tick) > 0 { return tick }
   }
@@ -80,4 +92,23 @@ fn last_contact(map: Pangaea, motion: Drift, rift: Rift) -> Int {
   }
 
   panic("a rift's plates touch at the start")
+}
+
+// The terms that the claims use.
+
+// The bridge outlasts the Permian (tick 94) but not the Cretaceous (tick 466), and no third plate
+// lies across its spine while it stands.
+pub spec fn Bridge.is_sound(self, map: Pangaea, motion: Drift, rift: Rift) -> Bool {
+  spine = @sinks.find_max_by(tick => tick) else return false
+  @sinks.size == rift.seams.size
+    and 94 < @sinks[spine] <= 466
+    and every tick in 0..@sinks[spine] { is_clear(map, motion, rift, rift.seams[spine], tick) }
+}
+
+spec fn is_clear(map: Pangaea, motion: Drift, rift: Rift, seam: Seam, tick: Tick) -> Bool {
+  if motion.stretch(rift, seam, tick) returns strip {
+    every plate in 0..map.plates.size {
+      rift.borders(plate) or every tile in strip { not motion.is_on_plate(map, plate, tile, tick) }
+    }
+  }
 }

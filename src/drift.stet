@@ -133,6 +133,15 @@ fn has_room(map: Pangaea, shifts: [Point], mover: Size, shift: Point) -> Bool {
 
 // The terms that the claims use.
 
+// Whether one of a plate's spots has drifted to this tile.
+pub spec fn Drift.is_on_plate(self, map: Pangaea, plate: Int, tile: Point, tick: Int) -> Bool {
+  any spot in map.plates[plate].spots { @takes(plate, spot, tile, tick) }
+}
+
+pub spec fn Drift.takes(self, plate: Int, spot: Point, tile: Point, tick: Int) -> Bool {
+  tile.x == spot.x + @shifts[tick][plate].x and tile.y == spot.y + @shifts[tick][plate].y
+}
+
 // At no tick is any tile under two plates.
 pub spec fn Drift.keeps_apart(self, plates: [Plate]) -> Bool {
   @shifts.size == last_tick + 1 and every now in @shifts { are_apart(plates, now) }

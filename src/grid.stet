@@ -26,6 +26,12 @@ pub fn Point.steps_to(self, other: Point) -> Int { (@x - other.x).abs() + (@y - 
 pub fn Point.is_on_map(self) -> Bool { 0 <= @x < columns and 0 <= @y < rows }
 
 pub fn all_points() -> List<Point> {
+  claim every tile: Point {
+    if tile.is_on_map() {
+      result[tile.y * columns + tile.x] == tile and result.has(tile)
+    }
+  }
+
   List.filled_by(columns * rows, at => Point { x: at % columns, y: at / columns })
 }
 
@@ -36,9 +42,14 @@ pub fn middle_of(tiles: [Point]) -> Point {
 
 // A walk from one tile to another, as straight as steps allow. It includes both ends.
 pub fn path(from: Point, to: Point) -> List<Point> {
+  claim is_walk(result) and result[0] == from and result[result.size - 1] == to
+
   whole = to.minus(from)
   var tiles: List<Point> = [from], at = from
   while at != to {
+    invariant is_walk(tiles) and tiles[0] == from and tiles[tiles.size - 1] == at
+    invariant from != to or at == to
+
     done = at.minus(from)
     if (2 * done.x.abs() + 1) * whole.y.abs() < (2 * done.y.abs() + 1) * whole.x.abs() {
       at.x += whole.x.sign()
@@ -51,6 +62,13 @@ pub fn path(from: Point, to: Point) -> List<Point> {
 
   tiles
 }
+
+// Each tile is one step from the one before.
+pub spec fn is_walk(tiles: [Point]) -> Bool {
+  tiles.size > 0 and every at in 1..tiles.size { are_neighbors(tiles[at - 1], tiles[at]) }
+}
+
+pub spec fn are_neighbors(a: Point, b: Point) -> Bool { (a.x - b.x).abs() + (a.y - b.y).abs() == 1 }
 
 // A value, or none, for each tile of the map.
 pub type Layer<T> { cells: List<T?> } where cells.size == columns * rows
@@ -66,8 +84,11 @@ pub spec fn Layer.at<T: Copy>(self, x: Int, y: Int) -> T? {
   if 0 <= x < columns and 0 <= y < rows { @cells[y * columns + x] } else { none }
 }
 
-pub fn Layer.put(edit self, at: Point, take value: T) {
+pub fn Layer.put<T: Copy>(edit self, at: Point, take value: T) {
   require at.is_on_map()
+  claim every tile: Point {
+    identical(@get(tile), if tile == at { some(value) } else { (old self).get(tile) })
+  }
 
   @cells[at.y * columns + at.x] = value
 }

@@ -34,6 +34,14 @@ pub fn Rift.borders(self, plate: Size) -> Bool {
   plate == @coasts[0].plate or plate == @coasts[1].plate
 }
 
+// Each seam goes from a spot of the first coast's plate to a spot of the second's.
+pub spec fn Rift.is_between(self, plates: [Plate]) -> Bool {
+  (near, far) = (@coasts[0].plate, @coasts[1].plate)
+  near < far < plates.size and every seam in @seams {
+    plates[near].spots.has(seam.0) and plates[far].spots.has(seam.1)
+  }
+}
+
 pub data Pangaea { plates: List<Plate>, rifts: List<Rift> }
 
 pub spec fn share_no_spot(plates: [Plate]) -> Bool {
@@ -66,6 +74,7 @@ pub fn Pangaea.coast_at(self, spot: Point) -> Size? {
 pub fn generate(edit rng: Rng) -> Pangaea {
   claim result.plates.size == 6 and result.rifts.size == 10
   claim share_no_spot(result.plates)
+  claim every rift in result.rifts { rift.is_between(result.plates) }
 
   loop {
     if crack(edit rng) is some(found) { return found }
@@ -74,16 +83,17 @@ pub fn generate(edit rng: Rng) -> Pangaea {
 
 fn crack(edit rng: Rng) -> Pangaea? {
   claim if result is some(map) {
-    map.plates.size == plate_count and map.rifts.size == rift_count and share_no_spot(map.plates)
+    map.plates.size == plate_count
+      and map.rifts.size == rift_count
+      and share_no_spot(map.plates)
+      and every rift in map.rifts { rift.is_between(map.plates) }
   }
 
   owners = share_out(outline(edit rng), edit rng)
   var plates = List<Plate>()
   for number, name in rng.sample(plate_names, plate_count) {
     invariant plates.size == number
-    invariant every at in 0..number {
-      every spot in plates[at].spots { owners.get(spot) == at }
-    }
+    invariant every at in 0..number { owns(plates[at], at, owners) }
 
     spots = grid.all_points().filter(tile => owners.get(tile) == number)
     first = try spots.first()
@@ -132,6 +142,9 @@ fn nearest(cores: [Point], tile: Point) -> Size {
 
 // There's a rift wherever two plates touch. Its coasts have no spots yet.
 fn find_rifts(plates: [Plate], owners: Layer<Size>) -> List<Rift> {
+  proved require every number in 0..plates.size { owns(plates[number], number, owners) }
+  claim every rift in result { rift.is_between(plates) }
+
   var rifts = List<Rift>()
   for first, plate in plates {
     for second in first + 1..plates.size {
@@ -153,6 +166,8 @@ fn find_rifts(plates: [Plate], owners: Layer<Size>) -> List<Rift> {
 }
 
 fn in_order_along_crack(seams: [Seam]) -> List<Seam> {
+  claim every seam in result { seams.has(seam) }
+
   runs_north_south = 2 * seams.count(((near, far)) => near.y == far.y) >= seams.size
   seams.sorted_by(((near, far)) => if runs_north_south { near.y + far.y } else { near.x + far.x })
 }
@@ -160,6 +175,12 @@ fn in_order_along_crack(seams: [Seam]) -> List<Seam> {
 // A corner tile touches two rifts, but a bed has to count for one coast only. The shorter rift gets
 // the corner.
 fn mark_coasts(edit rifts: List<Rift>) {
+  claim every plates: [Plate] {
+    if every rift in old rifts { rift.is_between(plates) } {
+      every rift in rifts { rift.is_between(plates) }
+    }
+  }
+
   var taken = Set<Point>()
   rifts.sort_by(rift => rift.seams.size)
   for edit rift in rifts {
@@ -167,5 +188,11 @@ fn mark_coasts(edit rifts: List<Rift>) {
       if taken.add(near) { rift.coasts[0].spots.push(near) }
       if taken.add(far) { rift.coasts[1].spots.push(far) }
     }
+  }
+}
+
+spec fn owns(plate: Plate, number: Int, owners: Layer<Size>) -> Bool {
+  every tile: Point {
+    plate.spots.has(tile) == (owners.get(tile) is some(owner) and owner == number)
   }
 }

@@ -4,7 +4,7 @@ import ./bridges { Bridge }
 import ./drift { Drift }
 import ./grid { Layer, Point }
 import ./islands { Island }
-import ./pangaea { Pangaea }
+import ./pangaea { Pangaea, Rift }
 import ./periods { Tick }
 
 pub type World {
@@ -15,9 +15,13 @@ pub type World {
 }
   // There's a bridge for each of the map's rifts.
   claim @map.plates.size == 6 and @map.rifts.size == 10 and @bridges.size == 10
+  claim every rift in @map.rifts { rift.is_between(@map.plates) }
 
   // Continents never run over each other.
   claim @motion.keeps_apart(@map.plates)
+
+  // Each bridge sinks in its proper time, and is clear until then. See `rift_can_be_crossed`.
+  claim every rift in 0..10 { @bridges[rift].is_sound(@map, @motion, @map.rifts[rift]) }
 
 pub type Ground = plate(number: Size, spot: Point) | bridge(sinks: Int) | island(number: Size)
 
@@ -38,30 +42,77 @@ pub fn World.new(seed: Int) -> World {
 
 // Where they meet, a plate covers a bridge, and a bridge covers an island.
 pub fn World.terrain(self, tick: Tick) -> Terrain {
+  claim @shows_every_spot(result, tick) and @shows_no_stray_spot(result, tick)
+  claim @shows_strips(result, @map.rifts.size, tick)
+
   var terrain = Layer.new<Ground>()
+  @lay_islands(edit terrain, tick)
+  @lay_bridges(edit terrain, tick)
+  @lay_plates(edit terrain, tick)
+  terrain
+}
+
+fn World.lay_islands(self, edit terrain: Terrain, tick: Tick) {
+  proved require has_no_plate(terrain)
+  claim has_no_plate(terrain)
+
   for number, island in @islands {
     if tick < island.floats_at { continue }
     for tile in island.tiles(@map, @motion, tick) { terrain.put(tile, :island(number)) }
   }
+}
+
+fn World.lay_bridges(self, edit terrain: Terrain, tick: Tick) {
+  proved require has_no_plate(terrain)
+  claim has_no_plate(terrain)
+  claim @shows_strips(terrain, @map.rifts.size, tick)
 
   for number, rift in @map.rifts {
+    invariant @shows_strips(terrain, number, tick)
+
     for at, sinks in @bridges[number].sinks {
-      if tick >= sinks { continue }
-      for tile in @motion.stretch(rift, rift.seams[at], tick) {
-        // Where strips overlap, the tile lasts as long as the last of them.
-        if terrain.get(tile) is some(:bridge(later)) and later > sinks { continue }
-        terrain.put(tile, :bridge(sinks))
+      invariant @shows_strips(terrain, number, tick)
+      invariant every done in 0..at { @shows_strip(terrain, number, done, tick) }
+
+      if tick < sinks {
+        lay_strip(edit terrain, @motion.stretch(rift, rift.seams[at], tick), sinks)
       }
     }
   }
+}
+
+fn lay_strip(edit terrain: Terrain, strip: [Point], sinks: Int) {
+  proved require has_no_plate(terrain)
+  claim has_no_plate(terrain) and keeps_firm(old terrain, terrain)
+  claim every tile in strip { is_firm(terrain, tile) }
+
+  for tile in strip {
+    // Where strips overlap, the tile lasts as long as the last of them.
+    if terrain.get(tile) is some(:bridge(later)) and later > sinks { continue }
+    terrain.put(tile, :bridge(sinks))
+  }
+}
+
+fn World.lay_plates(self, edit terrain: Terrain, tick: Tick) {
+  proved require has_no_plate(terrain)
+  claim @shows_every_spot(terrain, tick) and @shows_no_stray_spot(terrain, tick)
+  claim keeps_firm(old terrain, terrain)
 
   for number, plate in @map.plates {
-    for spot in plate.spots {
+    invariant @shows_no_stray_spot(terrain, tick)
+    invariant every done in 0..number { @shows_spots(terrain, done, @map.plates[done].spots, tick) }
+
+    for at, spot in plate.spots {
+      invariant @shows_no_stray_spot(terrain, tick)
+      invariant every done in 0..number {
+        @shows_spots(terrain, done, @map.plates[done].spots, tick)
+      }
+
+      invariant @shows_spots(terrain, number, plate.spots[..at], tick)
+
       terrain.put(@motion.locate(number, spot, tick), :plate(number, spot))
     }
   }
-
-  terrain
 }
 
 // Where the ground under a tile has got to at this tick, given the terrain of the tick before.
@@ -70,5 +121,114 @@ pub fn World.carry(self, before: Terrain, tile: Point, tick: Tick) -> Point {
     some(:plate(number, spot)) => @motion.locate(number, spot, tick)
     some(:island(number)) => @islands[number].carry(@map, @motion, tile, tick)
     some(:bridge(_)) | none => tile
+  }
+}
+
+// Until its bridge is gone, a rift's spine is a dry walk from one of its plates to the other, which
+// sets foot on no third plate.
+pub proof fn rift_can_be_crossed(earth: World, number: Size, tick: Tick) {
+  require number < earth.bridges.size, tick < earth.bridges[number].gone_at()
+
+  spec rift = earth.map.rifts[number]
+  spec spine = earth.bridges[number].spine()
+  claim if earth.terrain(tick) returns terrain
+      and earth.motion.stretch(rift, rift.seams[spine], tick) returns walk {
+    is_crossing(walk, rift, terrain)
+  }
+
+  if earth.terrain(tick) returns terrain
+      and earth.motion.stretch(rift, rift.seams[spine], tick) returns walk {
+    prove rift.is_between(earth.map.plates)
+    prove earth.bridges[number].is_sound(earth.map, earth.motion, rift)
+    prove earth.shows_strip(terrain, number, spine, tick)
+    prove grid.is_walk(walk)
+    prove earth.motion.takes(rift.coasts[0].plate, rift.seams[spine].0, walk[0], tick)
+    prove earth.motion.takes(rift.coasts[1].plate, rift.seams[spine].1, walk[walk.size - 1], tick)
+    prove terrain.get(walk[0]) is some(:plate(near, _)) and near == rift.coasts[0].plate
+    prove terrain.get(walk[walk.size - 1]) is some(:plate(far, _)) and far == rift.coasts[1].plate
+    prove every tile in walk { is_firm(terrain, tile) }
+    prove every tile in walk {
+      if terrain.get(tile) is some(:plate(plate, _)) {
+        earth.motion.is_on_plate(earth.map, plate, tile, tick)
+      }
+    }
+
+    prove every tile in walk {
+      if terrain.get(tile) is some(:plate(plate, _)) { rift.borders(plate) }
+    }
+  }
+}
+
+// The terms that the claims use.
+
+spec fn is_crossing(walk: [Point], rift: Rift, terrain: Terrain) -> Bool {
+  grid.is_walk(walk)
+    and terrain.get(walk[0]) is some(:plate(near, _))
+    and near == rift.coasts[0].plate
+    and terrain.get(walk[walk.size - 1]) is some(:plate(far, _))
+    and far == rift.coasts[1].plate
+    and every tile in walk {
+      match terrain.get(tile) {
+        some(:plate(plate, _)) => plate == rift.coasts[0].plate or plate == rift.coasts[1].plate
+        some(:bridge(_)) => true
+        some(:island(_)) | none => false
+      }
+    }
+}
+
+// Each spot of each plate is on the tile to which it has drifted.
+pub spec fn World.shows_every_spot(self, terrain: Terrain, tick: Int) -> Bool {
+  every plate in 0..@map.plates.size {
+    @shows_spots(terrain, plate, @map.plates[plate].spots, tick)
+  }
+}
+
+spec fn World.shows_spots(self, terrain: Terrain, plate: Int, spots: [Point], tick: Int) -> Bool {
+  every spot in spots {
+    every tile: Point {
+      if @motion.takes(plate, spot, tile, tick) {
+        terrain.get(tile) is some(:plate(number, shown)) and number == plate and shown == spot
+      }
+    }
+  }
+}
+
+// No spot is anywhere else.
+pub spec fn World.shows_no_stray_spot(self, terrain: Terrain, tick: Int) -> Bool {
+  every tile: Point {
+    if terrain.get(tile) is some(:plate(plate, spot)) {
+      plate < @map.plates.size
+        and @map.plates[plate].spots.has(spot)
+        and @motion.takes(plate, spot, tile, tick)
+    }
+  }
+}
+
+spec fn has_no_plate(terrain: Terrain) -> Bool {
+  every tile: Point { terrain.get(tile) is not some(:plate(_, _)) }
+}
+
+// In this many of the rifts, each strip that hasn't sunk is firm from end to end.
+spec fn World.shows_strips(self, terrain: Terrain, rifts: Int, tick: Tick) -> Bool {
+  every rift in 0..rifts {
+    every seam in 0..@bridges[rift].sinks.size { @shows_strip(terrain, rift, seam, tick) }
+  }
+}
+
+spec fn World.shows_strip(self, terrain: Terrain, number: Int, seam: Int, tick: Tick) -> Bool {
+  rift = @map.rifts[number]
+  if tick < @bridges[number].sinks[seam]
+      and @motion.stretch(rift, rift.seams[seam], tick) returns strip {
+    every tile in strip { is_firm(terrain, tile) }
+  }
+}
+
+spec fn is_firm(terrain: Terrain, tile: Point) -> Bool {
+  terrain.get(tile) is some(:plate(_, _)) | some(:bridge(_))
+}
+
+spec fn keeps_firm(before: Terrain, after: Terrain) -> Bool {
+  every tile: Point {
+    if is_firm(before, tile) { is_firm(after, tile) }
   }
 }
