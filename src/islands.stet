@@ -17,12 +17,22 @@ pub data Island { rift: Size, seam: Seam, beside: Point, floats_at: Int }
 // There are just enough islands to link all the plates, and they take the widest rifts. Returns
 // none if too few rifts have room for one.
 pub fn plan(map: Pangaea, motion: Drift, spans: [Bridge]) -> List<Island>? {
+  proved require every rift in map.rifts { rift.is_between(map.plates) }
+  claim if result is some(found) { link_all_plates(found, map) }
+
   widest_first = List
     .filled_by(map.rifts.size, number => number)
     .sorted_by(number => { -motion.gap(map.rifts[number], last_tick) })
 
   var linked = UnionFind.new(), islands = List<Island>()
   for number in widest_first {
+    invariant every island in islands { island.rift < map.rifts.size }
+    invariant every camp: [Int] {
+      if not any island in islands { leaves(island, map, camp) } {
+        every plate: Int { camp.has(plate) == camp.has(linked.smallest_in_set(plate)) }
+      }
+    }
+
     rift = map.rifts[number]
     seam = rift.seams[spans[number].spine()]
     across = seam.1.minus(seam.0)
@@ -34,7 +44,11 @@ pub fn plan(map: Pangaea, motion: Drift, spans: [Bridge]) -> List<Island>? {
     }
   }
 
-  if islands.size == map.plates.size - 1 { islands } else { none }
+  for plate in 0..map.plates.size {
+    if linked.find(plate) != 0 { return none }
+  }
+
+  islands
 }
 
 fn Island.stays_afloat(self, map: Pangaea, motion: Drift) -> Bool {
@@ -47,6 +61,12 @@ fn Island.stays_afloat(self, map: Pangaea, motion: Drift) -> Bool {
 
 // The water from the rift's first plate to its second, unless there's land in the way.
 fn Island.lane(self, map: Pangaea, motion: Drift, tick: Tick) -> List<Point>? {
+  claim if result is some(found) {
+    found.size > 0
+      and @touches_shore(map, motion, 0, found[0], tick)
+      and @touches_shore(map, motion, 1, found[found.size - 1], tick)
+  }
+
   rift = map.rifts[@rift]
   line = motion.stretch(rift, @seam, tick)
   near = try line.find_last_where(tile => motion.covers(map, rift.coasts[0].plate, tile, tick))
@@ -60,6 +80,10 @@ fn Island.lane(self, map: Pangaea, motion: Drift, tick: Tick) -> List<Point>? {
 // The first tile follows the seam. The second is missing where there's no room for it.
 pub fn Island.tiles(self, map: Pangaea, motion: Drift, tick: Tick) -> List<Point> {
   require tick >= @floats_at
+
+  // In each round trip of 36 ticks, it rests a step from one shore, and then a step from the other.
+  claim if 5 <= (tick - @floats_at) % 36 <= 13 { @touches_shore(map, motion, 1, result[0], tick) }
+  claim if 23 <= (tick - @floats_at) % 36 <= 31 { @touches_shore(map, motion, 0, result[0], tick) }
 
   lane = @lane(map, motion, tick) else panic("an island has run aground")
   first = lane[((lane.size - 1) * progress(tick - @floats_at) + ticks_at_sea / 2) / ticks_at_sea]
@@ -92,3 +116,34 @@ fn progress(age: Int) -> Int {
 
 expect progress(0) == 5 and progress(5) == 10 and progress(13) == 10 and progress(14) == 9
 expect progress(23) == 0 and progress(31) == 0 and progress(36) == 5
+
+// The terms that the claims use.
+
+// However the plates are split into two camps, some island plies between the camps.
+pub spec fn link_all_plates(islands: [Island], map: Pangaea) -> Bool {
+  (every island in islands { island.rift < map.rifts.size }) and every camp: [Int] {
+    if any plate in 0..map.plates.size { camp.has(plate) != camp.has(0) } {
+      any island in islands { leaves(island, map, camp) }
+    }
+  }
+}
+
+spec fn leaves(island: Island, map: Pangaea, camp: [Int]) -> Bool {
+  coasts = map.rifts[island.rift].coasts
+  camp.has(coasts[0].plate) != camp.has(coasts[1].plate)
+}
+
+// Whether a tile is one step from the plate on this side of the island's rift.
+spec fn Island.touches_shore(
+  self,
+  map: Pangaea,
+  motion: Drift,
+  side: Int,
+  tile: Point,
+  tick: Int,
+) -> Bool {
+  plate = map.rifts[@rift].coasts[side].plate
+  any shore: Point {
+    grid.are_neighbors(shore, tile) and motion.is_on_plate(map, plate, shore, tick)
+  }
+}

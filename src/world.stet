@@ -23,6 +23,9 @@ pub type World {
   // Each bridge sinks in its proper time, and is clear until then. See `rift_can_be_crossed`.
   claim every rift in 0..10 { @bridges[rift].is_sound(@map, @motion, @map.rifts[rift]) }
 
+  // No continent, or group of them, is left without an island to the rest.
+  claim islands.link_all_plates(@islands, @map)
+
 pub type Ground = plate(number: Size, spot: Point) | bridge(sinks: Int) | island(number: Size)
 
 // The dry land at one tick. A tile that has none is sea.

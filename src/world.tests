@@ -36,37 +36,63 @@ test "in the end, the sea parts every plate from its old neighbors" {
   for rift in 0..world.map.rifts.size { expect not can_cross(world, rift, last_tick) }
 }
 
-// The plates that a herd could get to before time runs out, taking a step or waiting at each tick.
-fn plates_in_reach(world: World, plate: Size, from: Tick) -> Set<Size> {
-  var terrain = world.terrain(from), reached = Set<Size>()
-  var tiles = Set.of([world.motion.locate(plate, world.map.plates[plate].spots[0], from)])
-  for tick in from + 1..=last_tick {
-    after = world.terrain(tick)
+// The plates that a herd could get to, taking a step or waiting as each of these ticks comes.
+fn plates_in_reach(world: World, history: [Terrain], plate: Size, ticks: [Tick]) -> Set<Size> {
+  start = world.motion.locate(plate, world.map.plates[plate].spots[0], ticks[0] - 1)
+  var tiles = Set.of([start]), reached = Set<Size>()
+  for tick in ticks {
     var next = Set<Point>()
     for tile in tiles {
       for step in grid.Direction.all.map(direction => tile.plus(direction.shift)) + [tile] {
-        if terrain.get(step) is none { continue }
-        carried = world.carry(terrain, step, tick)
-        if after.get(carried) is not none { _ = next.add(carried) }
-        if after.get(carried) is some(:plate(number, _)) { _ = reached.add(number) }
+        if history[tick - 1].get(step) is none { continue }
+        carried = world.carry(history[tick - 1], step, tick)
+        if history[tick].get(carried) is not none { _ = next.add(carried) }
+        if history[tick].get(carried) is some(:plate(number, _)) { _ = reached.add(number) }
       }
     }
 
     if reached.size == world.map.plates.size { break }
-    (terrain, tiles) = (after, next)
+    tiles = next
   }
 
   reached
 }
 
-test "from any continent, a herd that sets out as the Cretaceous begins can get to any other" {
-  world = World.new(each(0..8))
-  for plate in 0..6 { expect plates_in_reach(world, plate, 308).size == 6 }
+fn history_of(world: World) -> List<Terrain> {
+  List.filled_by(last_tick + 1, tick => world.terrain(tick))
 }
 
-test "no continent is cut off, even when all the bridges are gone" {
+fn ticks_after(from: Tick) -> List<Tick> { List.filled_by(last_tick - from, at => from + 1 + at) }
+
+test "from any continent, a herd that sets out as the Cretaceous begins can get to any other" {
   world = World.new(each(0..8))
-  for plate in 0..6 { expect plates_in_reach(world, plate, 490).size >= 2 }
+  history = history_of(world)
+  for plate in 0..6 {
+    expect plates_in_reach(world, history, plate, ticks_after(308)).size == 6
+  }
+}
+
+test "no continent is cut off, even in the last 31 million years" {
+  world = World.new(each(0..8))
+  history = history_of(world)
+  for plate in 0..6 {
+    expect plates_in_reach(world, history, plate, ticks_after(490)).size >= 2
+  }
+}
+
+// The game may end before a trip of several islands does, so this repeats the islands' last round
+// trip, twice for each of them. Two islands cross paths in worlds 64, 803 and 935.
+test "when all the bridges are gone, islands alone lead from any continent to any other" {
+  world = World.new(each(0, 1, 2, 3, 4, 5, 6, 7, 64, 803, 935, 99_999, 4_294_967_295))
+  history = history_of(world)
+  expect grid.all_points().all(tile => history[466].get(tile) is not some(:bridge(_)))
+  expect history[last_tick - 36] == history[last_tick]
+
+  var ticks = ticks_after(466)
+  for _ in 0..10 { ticks += ticks_after(last_tick - 36) }
+  for plate in 0..6 {
+    expect plates_in_reach(world, history, plate, ticks).size == 6
+  }
 }
 
 test "an island always has water to float in, and never jumps" {
