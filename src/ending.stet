@@ -15,8 +15,12 @@ pub type Ending {
   joins: List<Join>,
   beat: Size = 0,
 }
+  // The show doesn't change the result.
+  claim every method { identical(@findings, old @findings) }
 
 pub fn Ending.new(finished: Game) -> Ending {
+  claim result.findings.is_count_of(finished.earth.map, finished.record.beds)
+
   map = finished.earth.map
   today =
     List.filled_by(map.plates.size, plate => finished.earth.motion.shift(plate, finished.tick))

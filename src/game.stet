@@ -52,7 +52,11 @@ pub fn Game.period(self) -> Period { periods.period_at(@tick) }
 
 pub fn Game.is_over(self) -> Bool { @tick == last_tick }
 
-pub fn Game.survey(self) -> Survey { Survey.new(@earth.map, @record.beds) }
+pub fn Game.survey(self) -> Survey {
+  claim result.is_count_of(@earth.map, @record.beds)
+
+  Survey.new(@earth.map, @record.beds)
+}
 
 // The coast that the leader is standing on.
 pub fn Game.coast_underfoot(self) -> Size? {

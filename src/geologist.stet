@@ -78,6 +78,10 @@ pub fn join_coasts(coasts: [Counts]) -> Partners {
 // either its own or its favorite's.
 pub fn is_tied(coasts: [Counts], partners: [Size?], coast: Size) -> Bool {
   require coast < coasts.size, partners.size == coasts.size
+  claim result
+    == (partners[coast] is none and any other in 0..coasts.size {
+      other != coast and partners[other] is none and strength_of(coasts, coast, other) > 0
+    })
 
   if partners[coast] is not none { return false }
   for other, counts in coasts {

@@ -11,13 +11,19 @@ pub type Survey { pub readonly counts: List<Counts>, pub readonly partners: Part
   claim @partners == geologist.join_coasts(@counts)
 
 pub fn Survey.new(map: Pangaea, beds: [Bed]) -> Survey {
+  claim result.is_count_of(map, beds)
+
   counts = List.filled_by(2 * map.rifts.size, number => count_beds(map.coast(number), beds))
   Survey { counts, partners: geologist.join_coasts(counts) }
 }
 
 fn count_beds(coast: Coast, beds: [Bed]) -> Counts {
+  claim every period in 0..5 { result[period] == beds_on(coast, period, beds) }
+
   var counts: Counts = [0; 5]
-  for bed in beds {
+  for at, bed in beds {
+    invariant every period in 0..5 { counts[period] == beds_on(coast, period, beds[..at]) }
+
     if bed.plate == coast.plate and coast.spots.has(bed.spot) { counts[Int(bed.period)] += 1 }
   }
 
@@ -58,4 +64,22 @@ pub fn Survey.score(self) -> Int {
   }
 
   points
+}
+
+// The terms that the claims use.
+
+// Both coasts of every rift are listed, with exactly the number of beds of each period that lie on
+// them.
+pub spec fn Survey.is_count_of(self, map: Pangaea, beds: [Bed]) -> Bool {
+  @counts.size == 2 * map.rifts.size and every number in 0..@counts.size {
+    every period in 0..5 {
+      @counts[number][period] == beds_on(map.rifts[number / 2].coasts[number % 2], period, beds)
+    }
+  }
+}
+
+spec fn beds_on(coast: Coast, period: Int, beds: [Bed]) -> Int {
+  beds.count(
+    bed => Int(bed.period) == period and bed.plate == coast.plate and coast.spots.has(bed.spot)
+  )
 }

@@ -53,3 +53,21 @@ test "two rifts with the same beds are a tie, until one gets more" {
   more: List<Period> = [:permian, each(Period.permian, Period.jurassic)]
   expect survey_of([(0, [:permian]), (1, [:permian]), (2, more), (3, more)]).score() == 4
 }
+
+test "every bed counts, so a fourth breaks a tie of three" {
+  three = List.filled(3, Period.permian)
+  four = List.filled(4, Period.permian)
+  expect survey_of([(16, three), (17, three), (14, three), (15, three)]).score() == 0
+
+  survey = survey_of([(16, three), (17, three), (14, four), (15, four)])
+  expect survey.counts[14] == [4, 0, 0, 0, 0] and survey.score() == 4
+}
+
+test "a rift's verdict is the worse news of its two coasts" {
+  (side, other) = each((0, 1), (1, 0))
+  tie: List<(Size, List<Period>)> = [(side, [:permian]), (4, [:permian]), (6, [:permian])]
+  expect survey_of(tie).rift_verdict(0) == :tied and survey_of(tie).rift_verdict(1) == :unmatched
+
+  wrong: List<(Size, List<Period>)> = [(other, [:triassic]), (8, [:triassic])]
+  expect survey_of(tie + wrong).rift_verdict(0) == :misjoined
+}
