@@ -37,8 +37,9 @@ pub type Game {
   // Nothing that the player or the ages do changes a bed's plate, spot or period.
   claim every method { fossils.keeps_beds(old @record.beds, @record.beds) }
 
-  // The leader is never in the sea.
-  claim @terrain.get(@herd.leader) is not none
+  // None of the herd is ever in the sea, and that's by the terrain of this very tick.
+  claim @herd.is_dry(@terrain)
+  claim @terrain == @earth.terrain(@tick)
 
 pub fn Game.new(seed: Int) -> Game {
   earth = World.new(seed)

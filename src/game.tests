@@ -53,9 +53,13 @@ test "a bridge holds no bed, and a herd that stays on it is swept ashore" {
   game.act(:leave_bed)
   expect game.record.beds.is_empty() and game.news == :ground_wont_last
 
+  sunk = game.herd.leader
   game.act(:wait)
   expect game.news == :swept_ashore and game.busy_for == 10
   expect game.terrain.get(game.herd.leader) is not none
+
+  nearer = grid.all_points().filter(tile => tile.steps_to(sunk) < game.herd.leader.steps_to(sunk))
+  expect nearer.all(tile => game.terrain.get(tile) is none)
 }
 
 test "a herd that stands still drifts with its plate, and stays on top of its bed" {

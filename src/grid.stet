@@ -68,7 +68,9 @@ pub spec fn is_walk(tiles: [Point]) -> Bool {
   tiles.size > 0 and every at in 1..tiles.size { are_neighbors(tiles[at - 1], tiles[at]) }
 }
 
-pub spec fn are_neighbors(a: Point, b: Point) -> Bool { (a.x - b.x).abs() + (a.y - b.y).abs() == 1 }
+pub spec fn are_neighbors(a: Point, b: Point) -> Bool { steps_between(a, b) == 1 }
+
+pub spec fn steps_between(a: Point, b: Point) -> Int { (a.x - b.x).abs() + (a.y - b.y).abs() }
 
 // A value, or none, for each tile of the map.
 pub type Layer<T> { cells: List<T?> } where cells.size == columns * rows

@@ -1,5 +1,5 @@
 // The herd: a leader, and a few followers who walk in its tracks.
-import ./grid { Point }
+import ./grid { Point, steps_between }
 import ./periods { Tick }
 import ./world { Terrain, World }
 
@@ -20,7 +20,8 @@ pub fn Herd.walk_to(edit self, tile: Point) {
 
 // Moves the herd with the ground, from the terrain `before` this tick to the terrain `after` it.
 pub fn Herd.ride(edit self, earth: World, tick: Tick, before: Terrain, after: Terrain) {
-  claim after.get(@leader) is not none
+  claim @is_dry(after)
+  claim is_nearest_land(after, earth.carry(before, old @leader, tick), @leader)
 
   @leader = nearest_land(after, earth.carry(before, @leader, tick))
 
@@ -34,9 +35,22 @@ pub fn Herd.ride(edit self, earth: World, tick: Tick, before: Terrain, after: Te
 }
 
 fn nearest_land(terrain: Terrain, tile: Point) -> Point {
-  claim terrain.get(result) is not none
+  claim is_nearest_land(terrain, tile, result)
 
   if terrain.get(tile) is not none { return tile }
   land = grid.all_points().filter(other => terrain.get(other) is not none)
   land.min_by(other => other.steps_to(tile)) else panic("there's no land")
+}
+
+// The terms that the claims use.
+
+pub spec fn Herd.is_dry(self, terrain: Terrain) -> Bool {
+  terrain.get(@leader) is not none and every tile in @followers { terrain.get(tile) is not none }
+}
+
+// A tile that's dry is its own nearest land.
+spec fn is_nearest_land(terrain: Terrain, from: Point, land: Point) -> Bool {
+  terrain.get(land) is not none and every other: Point {
+    if terrain.get(other) is not none { steps_between(from, land) <= steps_between(from, other) }
+  }
 }
