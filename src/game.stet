@@ -37,6 +37,15 @@ pub type Game {
   // Nothing that the player or the ages do changes a bed's plate, spot or period.
   claim every method { fossils.keeps_beds(old @record.beds, @record.beds) }
 
+  // Each bed is on a real spot of its plate, in a world that stays the same.
+  claim every bed in @record.beds {
+    bed.plate < @earth.map.plates.size and @earth.map.plates[bed.plate].spots.has(bed.spot)
+  }
+  claim every method { identical(@earth, old @earth) }
+
+  // The ground under each bed is just where its plate has drifted.
+  claim @earth.shows_every_spot(@terrain, @tick) and @earth.shows_no_stray_spot(@terrain, @tick)
+
   // None of the herd is ever in the sea, and that's by the terrain of this very tick.
   claim @herd.is_dry(@terrain)
   claim @terrain == @earth.terrain(@tick)
@@ -66,6 +75,18 @@ pub fn Game.coast_underfoot(self) -> Size? {
 
 // A busy herd finishes what it's doing first, so an early key is neither lost nor a shortcut.
 pub fn Game.act(edit self, action: Action) {
+  claim @record.beds.size <= (old @record.beds).size + if action is :leave_bed { 1 } else { 0 }
+  claim if @record.beds.get((old @record.beds).size) is some(bed) {
+    @is_underfoot(bed) and bed.period == periods.period_at(@tick)
+  }
+
+  // While there's time, a continent refuses a bed only where it has one already.
+  claim if action is :leave_bed
+      and @tick < last_tick
+      and @terrain.get(@herd.leader) is some(:plate(_, _)) {
+    any bed in @record.beds { @is_underfoot(bed) }
+  }
+
   if action is not :wait {
     while @busy_for > 0 and not @is_over() { @pass_tick() }
   }
@@ -78,7 +99,15 @@ pub fn Game.act(edit self, action: Action) {
   }
 }
 
+spec fn Game.is_underfoot(self, bed: Bed) -> Bool {
+  @terrain.get(@herd.leader) is some(:plate(plate, spot))
+    and plate == bed.plate
+    and spot == bed.spot
+}
+
 pub fn Game.wait_to_the_end(edit self) {
+  claim @tick == last_tick and @record.beds == old @record.beds
+
   while not @is_over() { @pass_tick() }
 }
 

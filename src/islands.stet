@@ -73,6 +73,12 @@ fn Island.lane(self, map: Pangaea, motion: Drift, tick: Tick) -> List<Point>? {
   far = try line.find_where(tile => motion.covers(map, rift.coasts[1].plate, tile, tick))
   if far <= near + 1 { return none }
 
+  // The shores are the tiles of the line just beyond each end of the water.
+  prove grid.are_neighbors(line[near], line[near + 1])
+    and grid.are_neighbors(line[far], line[far - 1])
+    and motion.is_on_plate(map, rift.coasts[0].plate, line[near], tick)
+    and motion.is_on_plate(map, rift.coasts[1].plate, line[far], tick)
+
   water = line[near + 1..far]
   if water.all(tile => is_water(map, motion, tile, tick)) { copy water } else { none }
 }

@@ -21,6 +21,14 @@ pub fn million_years_ago(tick: Tick) -> Int {
 }
 
 pub fn period_at(tick: Tick) -> Period {
+  claim result == match tick {
+    0..=93 => Period.permian
+    94..=195 => Period.triassic
+    196..=307 => Period.jurassic
+    308..=465 => Period.cretaceous
+    else => Period.paleogene
+  }
+
   var current = Period.permian
   for period in Period.all {
     if million_years_ago(tick) <= period.began { current = period }
