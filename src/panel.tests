@@ -42,3 +42,12 @@ test "the panel names the period, the herd's shape and the time that's left" {
   expect panel_after([]).contains("▲ Sailbacks")
   expect panel_after(List.filled(94, Action.wait)).contains("Triassic      51 My")
 }
+
+test "the ledger marks each bed by its own period, and says when there are too many to show" {
+  (counts, marks): (Counts, Str) =
+    each(([1, 1, 1, 1, 1], "▲▼ΓΨ●"), ([0, 4, 0, 0, 0], "▼▼▼▼"), ([0, 0, 3, 0, 3], "ΓΓΓ●+"))
+
+  var frame = Frame.new((width, 1))
+  draw_beds(edit frame, listed(counts), 0)
+  expect frame.text().trim() == marks
+}

@@ -1,6 +1,8 @@
 // A Session runs the view with no terminal.
 import random
 import ./bot
+import ./periods { Period }
+import ./portraits
 
 type Player { state: App, session: ui.Session }
 
@@ -49,6 +51,29 @@ test "the herd rests to leave a bed, which then shows on the map" {
   player.idle(1s)
   expect player.look().contains("▲@")
   expect player.press("wwww").contains("▲ ")
+}
+
+test "the herd has each period's own shape, on the map and in its portrait, from first tick to last" {
+  (period, first, last, mark, name) = each(
+    (Period.permian, 2, 93, "▲", "Sailbacks"),
+    (Period.triassic, 94, 195, "▼", "Tuskers"),
+    (Period.jurassic, 196, 307, "Γ", "Longnecks"),
+    (Period.cretaceous, 308, 465, "Ψ", "Hornfaces"),
+    (Period.paleogene, 466, 551, "●", "Domeshells"),
+  )
+
+  // The last two ticks are steps, which bring two followers into sight.
+  var player = Player.new()
+  for _ in 2..each(first, last) { player.state.act(:wait) }
+  faces_west = each(false, true)
+  shown = player.press(if faces_west { "aa" } else { "dd" })
+  expect shown.contains(if faces_west { "@{mark}•{mark}•{mark}" } else { "{mark}•{mark}•{mark}@" })
+  expect shown.contains("{mark} {name}")
+
+  for row, line in portraits.draw(period, faces_west).text().lines() {
+    beside_map = shown.lines()[1 + row].pad_end(screen_columns).char_list()[panel_column..]
+    expect beside_map == line.pad_end(panel.width).char_list()
+  }
 }
 
 test "the clock stops while the terminal is too small" {
