@@ -1,7 +1,7 @@
 // These tests run the real main on a fake terminal. Time is simulated, so waiting takes no time.
 import sockets { FakeSignals }
 import system { FakeEnv, FakeLog, FakeStdin, FakeStdout }
-import unix { FakeTerminal }
+import unix { FakeTerminal, SignalKind }
 
 with Env = FakeEnv.new(),
   Log = FakeLog.new(),
@@ -30,6 +30,37 @@ test "the terminal is put back after SIGTERM" {
   Signals.after(1s, :term)
   _ = main()
   expect Terminal.mode is :normal and Signals.exit_signal == :term
+}
+
+// The keys that lead to the title page, the game, a pause and the score.
+const keys_to_each_stage: List<Text> = ["", "\r", "\rp", "\rpg\r"]
+
+// The keyboard is as it was, and the last word on the screen and the cursor was to bring them back.
+fn is_terminal_back() -> Bool {
+  text = Stdout.out.utf8_lossy()
+  Terminal.mode is :normal
+    and text.split_text("\x1b[?1049").last() is some(screen)
+    and screen.starts_with("l")
+    and text.split_text("\x1b[?25").last() is some(cursor)
+    and cursor.starts_with("h")
+}
+
+test "at any stage, the terminal is put back after q, Ctrl-C or the end of the input" {
+  run_as_written()
+  (keys, code) = each(("qq", u8(0)), ("\x03", u8(130)), ("", u8(130)))
+  Stdin.stays_open = not keys.is_empty()
+  Stdin.after(1s, each(keys_to_each_stage))
+  Stdin.after(2s, keys)
+  expect main() == code and is_terminal_back()
+}
+
+test "at any stage, the terminal is put back after any signal to stop" {
+  run_as_written()
+  signal = each(SignalKind.term, SignalKind.int, SignalKind.hup, SignalKind.quit)
+  Stdin.after(1s, each(keys_to_each_stage))
+  Signals.after(2s, signal)
+  _ = main()
+  expect is_terminal_back() and Signals.exit_signal == signal
 }
 
 test "it says so if there's no terminal" {
