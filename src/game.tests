@@ -62,6 +62,22 @@ test "a bridge holds no bed, and a herd that stays on it is swept ashore" {
   expect nearer.all(tile => game.terrain.get(tile) is none)
 }
 
+test "a bridge that shifts with its plates takes the herd along, until it sinks" {
+  var game = Game.new(1)
+  bridge = game.earth.bridges[each(0..10)]
+  gone = bridge.gone_at()
+  while not grid.all_points().any(tile => game.terrain.get(tile) == some(:bridge(gone))) {
+    game.act(:wait)
+  }
+
+  game.put_herd_on(ground => ground == :bridge(gone))
+  while game.tick < gone - 1 {
+    before = game.herd.leader
+    game.act(:wait)
+    expect game.busy_for == 0 and game.herd.leader.steps_to(before) <= 2
+  }
+}
+
 test "a herd that stands still drifts with its plate, and stays on top of its bed" {
   var game = Game.new(1)
   plate = each(0..6)

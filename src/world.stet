@@ -123,7 +123,35 @@ pub fn World.carry(self, before: Terrain, tile: Point, tick: Tick) -> Point {
   match before.get(tile) {
     some(:plate(number, spot)) => @motion.locate(number, spot, tick)
     some(:island(number)) => @islands[number].carry(@map, @motion, tile, tick)
+    some(:bridge(sinks)) if tick < sinks => @follow_strip(tile, sinks, tick)
     some(:bridge(_)) | none => tile
+  }
+}
+
+// A strip swings as its plates move, so this finds the nearest tile of one that sinks at this time.
+fn World.follow_strip(self, tile: Point, sinks: Int, tick: Tick) -> Point {
+  require tick < sinks
+  claim @is_on_strip(result, tick)
+
+  var tiles = List<Point>()
+  for number, rift in @map.rifts {
+    invariant every found in tiles { @is_on_strip(found, tick) }
+
+    for at, time in @bridges[number].sinks {
+      invariant every found in tiles { @is_on_strip(found, tick) }
+
+      if time == sinks { tiles.append(@motion.stretch(rift, rift.seams[at], tick)) }
+    }
+  }
+
+  tiles.min_by(other => other.steps_to(tile)) else panic("no strip sinks at that time")
+}
+
+// A bridge never drops its rider in the sea before its time.
+pub proof fn bridge_holds_until_it_sinks(earth: World, before: Terrain, tile: Point, tick: Tick) {
+  require before.get(tile) is some(:bridge(sinks)) and tick < sinks
+  claim if earth.terrain(tick) returns after and earth.carry(before, tile, tick) returns carried {
+    after.get(carried) is not none
   }
 }
 
@@ -223,6 +251,13 @@ spec fn World.shows_strip(self, terrain: Terrain, number: Int, seam: Int, tick: 
   if tick < @bridges[number].sinks[seam]
       and @motion.stretch(rift, rift.seams[seam], tick) returns strip {
     every tile in strip { is_firm(terrain, tile) }
+  }
+}
+
+// The tile is firm in any terrain that has all of this tick's strips.
+spec fn World.is_on_strip(self, tile: Point, tick: Tick) -> Bool {
+  every terrain: Terrain {
+    if @shows_strips(terrain, @map.rifts.size, tick) { is_firm(terrain, tile) }
   }
 }
 
