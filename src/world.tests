@@ -81,9 +81,8 @@ test "no continent is cut off, even in the last 31 million years" {
 }
 
 // The game may end before a trip of several islands does, so this repeats the islands' last round
-// trip, twice for each of them. Two islands cross paths in worlds 64, 803 and 935.
-test "when all the bridges are gone, islands alone lead from any continent to any other" {
-  world = World.new(each(0, 1, 2, 3, 4, 5, 6, 7, 64, 803, 935, 99_999, 4_294_967_295))
+// trip, twice for each of them.
+fn expect_islands_to_lead_everywhere(world: World) {
   history = history_of(world)
   expect grid.all_points().all(tile => history[466].get(tile) is not some(:bridge(_)))
   expect history[last_tick - 36] == history[last_tick]
@@ -93,6 +92,20 @@ test "when all the bridges are gone, islands alone lead from any continent to an
   for plate in 0..6 {
     expect plates_in_reach(world, history, plate, ticks).size == 6
   }
+}
+
+// Two islands cross paths in worlds 64, 803 and 935.
+test "when all the bridges are gone, islands alone lead from any continent to any other" {
+  seed = each(0, 1, 2, 3, 4, 5, 6, 7, 64, 803, 935, 99_999, 4_294_967_295)
+  expect_islands_to_lead_everywhere(World.new(seed))
+}
+
+// `stet test --for 10m` tries new worlds each time.
+test "any number gives a world that lasts the whole game, and whose islands lead everywhere" (
+  seed: u32,
+) {
+  set_time_limit(120s)
+  expect_islands_to_lead_everywhere(World.new(seed))
 }
 
 test "an island always has water to float in, and never jumps" {
