@@ -48,7 +48,6 @@ pub fn plan(map: Pangaea, edit rng: Rng) -> Drift {
   var now = List.filled(goals.size, grid.no_shift), shifts = List<List<Point>>()
   for tick in 0..=last_tick {
     invariant shifts.size == tick and are_apart(map.plates, now)
-    invariant every earlier in shifts { are_apart(map.plates, earlier) }
 
     for turn, plate in leavers {
       invariant are_apart(map.plates, now)
@@ -112,17 +111,11 @@ fn has_room(map: Pangaea, shifts: [Point], mover: Size, shift: Point) -> Bool {
 
   var others = Layer.new<Size>()
   for number, plate in map.plates {
-    invariant every done in 0..number {
-      if done != mover { marks(others, map.plates[done].spots, shifts[done]) }
-    }
-
     if number == mover { continue }
-    for at, spot in plate.spots {
+    for spot in plate.spots {
       invariant every done in 0..number {
         if done != mover { marks(others, map.plates[done].spots, shifts[done]) }
       }
-
-      invariant marks(others, plate.spots[..at], shifts[number])
 
       others.put(spot.plus(shifts[number]), number)
     }

@@ -93,7 +93,6 @@ fn crack(edit rng: Rng) -> Pangaea? {
   var plates = List<Plate>()
   for number, name in rng.sample(plate_names, plate_count) {
     invariant plates.size == number
-    invariant every at in 0..number { owns(plates[at], at, owners) }
 
     spots = grid.all_points().filter(tile => owners.get(tile) == number)
     first = try spots.first()

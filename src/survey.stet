@@ -21,9 +21,7 @@ fn count_beds(coast: Coast, beds: [Bed]) -> Counts {
   claim every period in 0..5 { result[period] == beds_on(coast, period, beds) }
 
   var counts: Counts = [0; 5]
-  for at, bed in beds {
-    invariant every period in 0..5 { counts[period] == beds_on(coast, period, beds[..at]) }
-
+  for bed in beds {
     if bed.plate == coast.plate and coast.spots.has(bed.spot) { counts[Int(bed.period)] += 1 }
   }
 

@@ -71,10 +71,7 @@ fn World.lay_bridges(self, edit terrain: Terrain, tick: Tick) {
   claim @shows_strips(terrain, @map.rifts.size, tick)
 
   for number, rift in @map.rifts {
-    invariant @shows_strips(terrain, number, tick)
-
     for at, sinks in @bridges[number].sinks {
-      invariant @shows_strips(terrain, number, tick)
       invariant every done in 0..at { @shows_strip(terrain, number, done, tick) }
 
       if tick < sinks {
@@ -103,10 +100,8 @@ fn World.lay_plates(self, edit terrain: Terrain, tick: Tick) {
 
   for number, plate in @map.plates {
     invariant @shows_no_stray_spot(terrain, tick)
-    invariant every done in 0..number { @shows_spots(terrain, done, @map.plates[done].spots, tick) }
 
     for at, spot in plate.spots {
-      invariant @shows_no_stray_spot(terrain, tick)
       invariant every done in 0..number {
         @shows_spots(terrain, done, @map.plates[done].spots, tick)
       }
@@ -138,8 +133,6 @@ fn World.follow_strip(self, tile: Point, sinks: Int, tick: Tick) -> Point {
     invariant every found in tiles { @is_on_strip(found, tick) }
 
     for at, time in @bridges[number].sinks {
-      invariant every found in tiles { @is_on_strip(found, tick) }
-
       if time == sinks { tiles.append(@motion.stretch(rift, rift.seams[at], tick)) }
     }
   }
@@ -169,15 +162,9 @@ pub proof fn rift_can_be_crossed(earth: World, number: Size, tick: Tick) {
 
   if earth.terrain(tick) returns terrain
       and earth.motion.stretch(rift, rift.seams[spine], tick) returns walk {
+    // The walk's ends are spots of the rift's plates, and a plate that shows on it is really there,
+    // which `Bridge.is_sound` rules out for a third one.
     prove rift.is_between(earth.map.plates)
-    prove earth.bridges[number].is_sound(earth.map, earth.motion, rift)
-    prove earth.shows_strip(terrain, number, spine, tick)
-    prove grid.is_walk(walk)
-    prove earth.motion.takes(rift.coasts[0].plate, rift.seams[spine].0, walk[0], tick)
-    prove earth.motion.takes(rift.coasts[1].plate, rift.seams[spine].1, walk[walk.size - 1], tick)
-    prove terrain.get(walk[0]) is some(:plate(near, _)) and near == rift.coasts[0].plate
-    prove terrain.get(walk[walk.size - 1]) is some(:plate(far, _)) and far == rift.coasts[1].plate
-    prove every tile in walk { is_firm(terrain, tile) }
     prove every tile in walk {
       if terrain.get(tile) is some(:plate(plate, _)) {
         earth.motion.is_on_plate(earth.map, plate, tile, tick)
