@@ -3,14 +3,15 @@
 ## Open questions
 - **May the geologist notice that two coasts are on the same continent?** The spec says "only their counts", so no. Such a pair can be joined. It's a wrong join, and scores nothing.
 - **Is it a tie if one of two equal candidates has a better match elsewhere?** Here it isn't. The geologist settles the stronger match first, and then looks at the coasts that are left.
+- **Is a herd marooned if time runs out before it could reach a far continent?** Here it isn't, since islands lead there. In about one world in eleven, the longest such trip takes more time than is left when the last bridge sinks.
 
 ## Rules that must always hold
 1. A fossil bed stays at the same spot on its plate forever.
 2. The geologist goes only by how many beds of each period a coast has, and never by the true map.
 3. The geologist never guesses: a tie stays unresolved, and a clear match is always joined.
 4. I score for every coast that's rejoined to its true partner, and for nothing else.
-5. My herd is never left standing in the sea, or marooned for good.
-6. Every world is fair: continents never run over each other, and each rift can be crossed until its bridge sinks.
+5. My herd is never left standing in the sea, or marooned for good: once the bridges are gone, islands lead from any continent to any other.
+6. Every world is fair: continents never run over each other, and each rift can be crossed until its bridge sinks, without going by a third continent.
 7. However the game ends, I get my terminal back.
 
 ## Other rules
@@ -23,6 +24,7 @@
 - A bridge shifts as its plates move, and takes the herd along.
 - If the ground sinks under the herd, it's put on the nearest land and loses five million years. It never dies.
 - Every bridge outlasts the Permian, and all are gone by the end of the Cretaceous. Five of them leave an island, which crosses its rift every nine million years.
+- An island that drifts under another rift's bridge leaves its rider on that bridge. Where two islands pass through each other, a rider may be handed from one to the other.
 - A wrong join costs nothing, but it uses up both coasts.
 - The reassembled map shows the strongest joins first. It uses the coasts' outlines to fit them together, but only after the joins are decided. A join within land that's already in one piece moves nothing.
 - The clock stops in the help, in a pause, and while the terminal is too small. Nothing is saved.

@@ -30,18 +30,52 @@ beside the map shows what the geologist would say now: `✓` rejoined, `=` a tie
 Its last column is how many million years each bridge has left.
 
 ## What's proved
-- No move and no passing of time changes a bed's plate, spot or period, or removes it.
-- The joins depend on nothing but the coasts' counts.
+These hold in every world, for any play. A proof says nothing about a call that panics or never ends.
+
+**Beds**
+- No move and no passing of time changes a bed's plate, spot or period, or removes it. The ground
+  under it is always just where its plate has drifted. Drawing it there is only tested.
+- A bed is left only by that action, one at a time, under the leader and of the current period.
+  While there's time, a continent refuses one only where it has one already.
+
+**The geologist**
+- The counts are exactly the game's beds, by coast and period. Which spots make up a coast is only
+  tested.
+- The joins depend on nothing but the list of counts. That its order makes no difference is only
+  tested.
 - A join is between two coasts that have beds of the same period. Any rival is a worse match, or has
   a still better partner. If two coasts have the same counts, no third is joined to either.
 - No clear match is left unjoined.
 - The score is the number of coasts that are joined to the other side of their own rift.
-- The herd's leader is never on a sea tile. (That it starts on land is checked at run time.)
 
-## What's only tested
-- Counting the beds on each coast, and placing a bed on the map as its plate drifts.
-- That the order of the coasts makes no difference to the geologist.
-- That worlds are fair, on a sample of them: plates never overlap, a bridge can be crossed until it
-  sinks, islands keep every continent in reach, and a simple bot scores at least 14 in the worlds
-  that it's tried on. Not every world is known to allow 20.
-- The followers, the screens, the keys, the reassembled map, and putting the terminal back.
+**The herd**
+- Neither the leader nor a follower is ever on a sea tile.
+- If the leader's ground sinks, it's put on the nearest land. A strip of bridge never drops it in the
+  sea before that strip's time. That it moves with a plate or an island is only tested.
+
+**Worlds**
+- There are six continents and ten rifts, and no two continents ever overlap.
+- At every tick until its bridge sinks, a rift has a dry walk from one of its continents to the
+  other, over no third one. A herd that sets out too late may still not get across.
+- Each bridge is due to sink after the Permian, and by the end of the Cretaceous. That the sea then
+  takes it is only tested.
+- The rifts that get islands link all six continents. Once afloat, an island rests a step from each
+  shore every 18 million years. That it appears and can be ridden is only tested.
+
+The last three hold because the generator checks each draft of a world for blocked or late bridges
+and for too few islands, and draws again if it finds any. It's proved that those checks are enough.
+That a draft always passes in the end is only tested.
+
+## What's checked at run time
+The herd starts on land, no ground leaves the map, and an island has water to float in. The game
+panics if one of these fails.
+
+## What else is only tested
+- Once the bridges are gone, islands alone lead from any continent to any other, given time. That's
+  tried in 13 numbered worlds and in generated ones, with the clock running on past the game's end.
+- A simple bot scores at least 14 in the worlds that it's tried on. Not every world is known to allow
+  20.
+- The screens, including beds that drift with their plates and the herd's shape in each period.
+- What each action costs, how the followers trail, the keys, and the reassembled map.
+- The terminal is put back after `q`, Ctrl-C, a signal to stop or the end of the input. After a
+  panic, that's left to the terminal library, and isn't tested here.
