@@ -138,4 +138,18 @@ test "an island carries the herd from shore to shore, and holds no bed" {
   expect rift.coasts.all(coast => shores.has(coast.plate))
 }
 
+// The widest rifts would give an island a course under a bridge in worlds 8, 99 and 104, and
+// through another island in world 79.
+test "a herd that boards either end of an island stays aboard for as long as it likes" {
+  var game = Game.new(each(8, 99, 104, 79))
+  number = each(0..5)
+  game.wait_until(game.earth.islands[number].floats_at)
+  ends = grid.all_points().filter(tile => game.terrain.get(tile) == some(:island(number)))
+  game.herd = Herd.new(each(ends.first(), ends.last()) else panic("the island isn't in sight"))
+  while not game.is_over() {
+    game.act(:wait)
+    expect game.terrain.get(game.herd.leader) == some(:island(number)) and game.busy_for == 0
+  }
+}
+
 test "a simple plan rejoins most coasts" { expect bot.play(each(0..4)).game.survey().score() >= 14 }
