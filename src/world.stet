@@ -47,6 +47,7 @@ pub fn World.new(seed: Int) -> World {
 pub fn World.terrain(self, tick: Tick) -> Terrain {
   claim @shows_every_spot(result, tick) and @shows_no_stray_spot(result, tick)
   claim @shows_strips(result, @map.rifts.size, tick)
+  claim @shows_islands(result, @islands.size, tick)
 
   var terrain = Layer.new<Ground>()
   @lay_islands(edit terrain, tick)
@@ -148,6 +149,14 @@ pub proof fn bridge_holds_until_it_sinks(earth: World, before: Terrain, tile: Po
   }
 }
 
+// An island never loses its rider, whether to the sea, a shore, a bridge or another island.
+pub proof fn island_keeps_its_rider(earth: World, before: Terrain, tile: Point, tick: Tick) {
+  require before.get(tile) is some(:island(_))
+  claim if earth.terrain(tick) returns after and earth.carry(before, tile, tick) returns carried {
+    after.get(carried) == before.get(tile)
+  }
+}
+
 // Until its bridge is gone, a rift's spine is a dry walk from one of its plates to the other, which
 // sets foot on no third plate.
 pub proof fn rift_can_be_crossed(earth: World, number: Size, tick: Tick) {
@@ -245,6 +254,18 @@ spec fn World.shows_strip(self, terrain: Terrain, number: Int, seam: Int, tick: 
 spec fn World.is_on_strip(self, tile: Point, tick: Tick) -> Bool {
   every terrain: Terrain {
     if @shows_strips(terrain, @map.rifts.size, tick) { is_firm(terrain, tile) }
+  }
+}
+
+// Of this many islands, each that's afloat is in plain sight from end to end.
+spec fn World.shows_islands(self, terrain: Terrain, count: Int, tick: Tick) -> Bool {
+  every number in 0..count {
+    if tick >= @islands[number].floats_at
+        and @islands[number].tiles(@map, @motion, tick) returns tiles {
+      every tile in tiles {
+        terrain.get(tile) is some(:island(shown)) and shown == number
+      }
+    }
   }
 }
 
