@@ -24,7 +24,7 @@
 - A bridge shifts as its plates move, and takes the herd along.
 - If the ground sinks under the herd, it's put on the nearest land and loses five million years. It never dies.
 - Every bridge outlasts the Permian, and all are gone by the end of the Cretaceous. Five of them leave an island, which crosses its rift every nine million years.
-- An island that drifts under another rift's bridge leaves its rider on that bridge. Where two islands pass through each other, a rider may be handed from one to the other.
+- A rift gets no island if that would ever run into a continent, a bridge or another island.
 - A wrong join costs nothing, but it uses up both coasts.
 - The reassembled map shows the strongest joins first. It uses the coasts' outlines to fit them together, but only after the joins are decided. A join within land that's already in one piece moves nothing.
 - The clock stops in the help, in a pause, and while the terminal is too small. Nothing is saved.

@@ -51,7 +51,8 @@ These hold in every world, for any play. A proof says nothing about a call that 
 **The herd**
 - Neither the leader nor a follower is ever on a sea tile.
 - If the leader's ground sinks, it's put on the nearest land. A strip of bridge never drops it in the
-  sea before that strip's time. That it moves with a plate or an island is only tested.
+  sea before that strip's time. A leader on an island stays on that island until it steps off. That
+  it moves with a plate is only tested.
 
 **Worlds**
 - There are six continents and ten rifts, and no two continents ever overlap.
@@ -60,7 +61,7 @@ These hold in every world, for any play. A proof says nothing about a call that 
 - Each bridge is due to sink after the Permian, and by the end of the Cretaceous. That the sea then
   takes it is only tested.
 - The rifts that get islands link all six continents. Once afloat, an island rests a step from each
-  shore every 18 million years. That it appears and can be ridden is only tested.
+  shore every 18 million years. No continent, bridge or other island ever covers it.
 
 The last three hold because the generator checks each draft of a world for blocked or late bridges
 and for too few islands, and draws again if it finds any. It's proved that those checks are enough.

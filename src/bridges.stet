@@ -2,6 +2,7 @@
 // takes the outer strips first, so the bridge narrows until it's gone.
 import random { Rng }
 import ./drift { Drift }
+import ./grid { Point }
 import ./pangaea { Pangaea, Rift, Seam }
 import ./periods { Tick, last_tick }
 
@@ -66,6 +67,19 @@ fn stays_clear(map: Pangaea, motion: Drift, rift: Rift, seam: Seam, sinks: Tick)
   true
 }
 
+// Whether a strip of one of these bridges, which are the map's rifts' in order, is on this tile.
+pub fn cover(spans: [Bridge], map: Pangaea, motion: Drift, tile: Point, tick: Tick) -> Bool {
+  claim result or miss(spans, map, motion, tile, tick)
+
+  for number, rift in map.rifts {
+    for at, sinks in spans[number].sinks {
+      if tick < sinks and motion.stretch(rift, rift.seams[at], tick).has(tile) { return true }
+    }
+  }
+
+  false
+}
+
 fn opening(motion: Drift, rift: Rift) -> Tick? {
   for tick in 0..=last_tick {
     if motion.gap(rift, tick) > 0 { return tick }
@@ -103,6 +117,18 @@ pub spec fn Bridge.is_sound(self, map: Pangaea, motion: Drift, rift: Rift) -> Bo
   @sinks.size == rift.seams.size
     and 94 < @sinks[spine] <= 466
     and every tick in 0..@sinks[spine] { is_clear(map, motion, rift, rift.seams[spine], tick) }
+}
+
+// No strip that's still standing is on this tile.
+pub spec fn miss(spans: [Bridge], map: Pangaea, motion: Drift, tile: Point, tick: Tick) -> Bool {
+  every number in 0..min(map.rifts.size, spans.size) {
+    every at in 0..min(map.rifts[number].seams.size, spans[number].sinks.size) {
+      if tick < spans[number].sinks[at]
+          and motion.stretch(map.rifts[number], map.rifts[number].seams[at], tick) returns strip {
+        not strip.has(tile)
+      }
+    }
+  }
 }
 
 spec fn is_clear(map: Pangaea, motion: Drift, rift: Rift, seam: Seam, tick: Tick) -> Bool {

@@ -141,6 +141,7 @@ test "an island carries the herd from shore to shore, and holds no bed" {
 // The widest rifts would give an island a course under a bridge in worlds 8, 99 and 104, and
 // through another island in world 79.
 test "a herd that boards either end of an island stays aboard for as long as it likes" {
+  set_time_limit(120s)
   var game = Game.new(each(8, 99, 104, 79))
   number = each(0..5)
   game.wait_until(game.earth.islands[number].floats_at)

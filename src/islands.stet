@@ -14,11 +14,12 @@ const ticks_one_way = ticks_at_shore + ticks_at_sea
 // An island has two tiles: one that follows the seam, and another that's `beside` it.
 pub data Island { rift: Size, seam: Seam, beside: Point, floats_at: Int }
 
-// There are just enough islands to link all the plates, and they take the widest rifts. Returns
-// none if too few rifts have room for one.
+// There are just enough islands to link all the plates, and they take the widest rifts that have a
+// clear course. Returns none if too few rifts have one.
 pub fn plan(map: Pangaea, motion: Drift, spans: [Bridge]) -> List<Island>? {
   proved require every rift in map.rifts { rift.is_between(map.plates) }
   claim if result is some(found) { link_all_plates(found, map) }
+  claim if result is some(found) { never_collide(found, map, motion, spans) }
 
   widest_first = List
     .filled_by(map.rifts.size, number => number)
@@ -27,6 +28,7 @@ pub fn plan(map: Pangaea, motion: Drift, spans: [Bridge]) -> List<Island>? {
   var linked = UnionFind.new(), islands = List<Island>()
   for number in widest_first {
     invariant every island in islands { island.rift < map.rifts.size }
+    invariant never_collide(islands, map, motion, spans)
     invariant every camp: [Int] {
       if not any island in islands { leaves(island, map, camp) } {
         every plate: Int { camp.has(plate) == camp.has(linked.smallest_in_set(plate)) }
@@ -38,7 +40,7 @@ pub fn plan(map: Pangaea, motion: Drift, spans: [Bridge]) -> List<Island>? {
     across = seam.1.minus(seam.0)
     beside = Point { x: across.y, y: across.x }
     island = Island { rift: number, seam, beside, floats_at: spans[number].gone_at() }
-    if island.stays_afloat(map, motion)
+    if island.has_clear_course(map, motion, spans, islands)
         and linked.union(rift.coasts[0].plate, rift.coasts[1].plate) {
       islands.push(island)
     }
@@ -51,12 +53,47 @@ pub fn plan(map: Pangaea, motion: Drift, spans: [Bridge]) -> List<Island>? {
   islands
 }
 
-fn Island.stays_afloat(self, map: Pangaea, motion: Drift) -> Bool {
+// Whether it never runs into a plate, a bridge or one of the other islands.
+fn Island.has_clear_course(
+  self,
+  map: Pangaea,
+  motion: Drift,
+  spans: [Bridge],
+  others: [Island],
+) -> Bool {
+  claim if result {
+    every tick: Tick { @misses_all(map, motion, spans, others, tick) }
+  }
+
   for tick in @floats_at..=last_tick {
-    if @lane(map, motion, tick) is none { return false }
+    invariant every done in @floats_at..tick { @misses_all(map, motion, spans, others, done) }
+
+    if @lane(map, motion, tick) is none or @collides(map, motion, spans, others, tick) {
+      return false
+    }
   }
 
   true
+}
+
+fn Island.collides(
+  self,
+  map: Pangaea,
+  motion: Drift,
+  spans: [Bridge],
+  others: [Island],
+  tick: Tick,
+) -> Bool {
+  claim result or @misses_all(map, motion, spans, others, tick)
+
+  for tile in @tiles(map, motion, tick) {
+    if bridges.cover(spans, map, motion, tile, tick) { return true }
+    for other in others {
+      if tick >= other.floats_at and other.tiles(map, motion, tick).has(tile) { return true }
+    }
+  }
+
+  false
 }
 
 // The water from the rift's first plate to its second, unless there's land in the way.
@@ -86,6 +123,10 @@ fn Island.lane(self, map: Pangaea, motion: Drift, tick: Tick) -> List<Point>? {
 // The first tile follows the seam. The second is missing where there's no room for it.
 pub fn Island.tiles(self, map: Pangaea, motion: Drift, tick: Tick) -> List<Point> {
   require tick >= @floats_at
+
+  claim every tile in result {
+    every plate in 0..map.plates.size { not motion.is_on_plate(map, plate, tile, tick) }
+  }
 
   // In each round trip of 36 ticks, it rests a step from one shore, and then a step from the other.
   claim if 5 <= (tick - @floats_at) % 36 <= 13 { @touches_shore(map, motion, 1, result[0], tick) }
@@ -124,6 +165,35 @@ expect progress(0) == 5 and progress(5) == 10 and progress(13) == 10 and progres
 expect progress(23) == 0 and progress(31) == 0 and progress(36) == 5
 
 // The terms that the claims use.
+
+// No island is ever on the same tile as a bridge or another island.
+pub spec fn never_collide(islands: [Island], map: Pangaea, motion: Drift, spans: [Bridge]) -> Bool {
+  every number in 0..islands.size {
+    every tick: Tick {
+      islands[number].misses_all(map, motion, spans, islands[..number], tick)
+    }
+  }
+}
+
+spec fn Island.misses_all(
+  self,
+  map: Pangaea,
+  motion: Drift,
+  spans: [Bridge],
+  others: [Island],
+  tick: Tick,
+) -> Bool {
+  if tick >= @floats_at and @tiles(map, motion, tick) returns tiles {
+    every tile in tiles {
+      bridges.miss(spans, map, motion, tile, tick)
+        and every other in others { other.misses(map, motion, tile, tick) }
+    }
+  }
+}
+
+pub spec fn Island.misses(self, map: Pangaea, motion: Drift, tile: Point, tick: Tick) -> Bool {
+  if tick >= @floats_at and @tiles(map, motion, tick) returns tiles { not tiles.has(tile) }
+}
 
 // However the plates are split into two camps, some island plies between the camps.
 pub spec fn link_all_plates(islands: [Island], map: Pangaea) -> Bool {

@@ -26,6 +26,9 @@ pub type World {
   // No continent, or group of them, is left without an island to the rest.
   claim islands.link_all_plates(@islands, @map)
 
+  // Nothing gets in an island's way. See `island_keeps_its_rider`.
+  claim islands.never_collide(@islands, @map, @motion, @bridges)
+
 pub type Ground = plate(number: Size, spot: Point) | bridge(sinks: Int) | island(number: Size)
 
 // The dry land at one tick. A tile that has none is sea.
@@ -43,7 +46,7 @@ pub fn World.new(seed: Int) -> World {
   }
 }
 
-// Where they meet, a plate covers a bridge, and a bridge covers an island.
+// Where they meet, a plate covers a bridge.
 pub fn World.terrain(self, tick: Tick) -> Terrain {
   claim @shows_every_spot(result, tick) and @shows_no_stray_spot(result, tick)
   claim @shows_strips(result, @map.rifts.size, tick)
@@ -59,10 +62,23 @@ pub fn World.terrain(self, tick: Tick) -> Terrain {
 fn World.lay_islands(self, edit terrain: Terrain, tick: Tick) {
   proved require has_no_plate(terrain)
   claim has_no_plate(terrain)
+  claim @shows_islands(terrain, @islands.size, tick)
 
   for number, island in @islands {
+    invariant @shows_islands(terrain, number, tick)
+
     if tick < island.floats_at { continue }
-    for tile in island.tiles(@map, @motion, tick) { terrain.put(tile, :island(number)) }
+    tiles = island.tiles(@map, @motion, tick)
+    prove every tile in tiles {
+      every earlier in 0..number { @islands[earlier].misses(@map, @motion, tile, tick) }
+    }
+
+    for at, tile in tiles {
+      invariant @shows_islands(terrain, number, tick)
+      invariant every done in tiles[..at] { terrain.get(done) == some(:island(number)) }
+
+      terrain.put(tile, :island(number))
+    }
   }
 }
 
@@ -70,6 +86,11 @@ fn World.lay_bridges(self, edit terrain: Terrain, tick: Tick) {
   proved require has_no_plate(terrain)
   claim has_no_plate(terrain)
   claim @shows_strips(terrain, @map.rifts.size, tick)
+  claim every tile: Point {
+    if bridges.miss(@bridges, @map, @motion, tile, tick) {
+      terrain.get(tile) == (old terrain).get(tile)
+    }
+  }
 
   for number, rift in @map.rifts {
     for at, sinks in @bridges[number].sinks {
@@ -86,6 +107,9 @@ fn lay_strip(edit terrain: Terrain, strip: [Point], sinks: Int) {
   proved require has_no_plate(terrain)
   claim has_no_plate(terrain) and keeps_firm(old terrain, terrain)
   claim every tile in strip { is_firm(terrain, tile) }
+  claim every tile: Point {
+    strip.has(tile) or terrain.get(tile) == (old terrain).get(tile)
+  }
 
   for tile in strip {
     // Where strips overlap, the tile lasts as long as the last of them.
@@ -98,6 +122,9 @@ fn World.lay_plates(self, edit terrain: Terrain, tick: Tick) {
   proved require has_no_plate(terrain)
   claim @shows_every_spot(terrain, tick) and @shows_no_stray_spot(terrain, tick)
   claim keeps_firm(old terrain, terrain)
+  claim every tile: Point {
+    terrain.get(tile) is some(:plate(_, _)) or terrain.get(tile) == (old terrain).get(tile)
+  }
 
   for number, plate in @map.plates {
     invariant @shows_no_stray_spot(terrain, tick)

@@ -94,7 +94,7 @@ fn expect_islands_to_lead_everywhere(world: World) {
   }
 }
 
-// Two islands cross paths in worlds 64, 803 and 935.
+// In worlds 64, 803 and 935, two of the widest rifts can't both have an island.
 test "when all the bridges are gone, islands alone lead from any continent to any other" {
   seed = each(0, 1, 2, 3, 4, 5, 6, 7, 64, 803, 935, 99_999, 4_294_967_295)
   expect_islands_to_lead_everywhere(World.new(seed))
