@@ -62,6 +62,26 @@ test "a bridge holds no bed, and a herd that stays on it is swept ashore" {
   expect nearer.all(tile => game.terrain.get(tile) is none)
 }
 
+// In this world, a strip sinks next to another that has less than five million years left.
+test "one sinking strip costs the herd five million years, and no more" {
+  var game = Game.new(3)
+  while game.tick < 466 {
+    for tile in grid.all_points() {
+      if game.terrain.get(tile) != some(:bridge(game.tick + 1)) { continue }
+      var swept = copy game
+      swept.herd = Herd.new(tile)
+      swept.act(:wait)
+
+      // It costs nothing where other ground, such as a new island, takes the strip's place.
+      cost = if swept.terrain.get(tile) is none { 10 } else { 0 }
+      while swept.busy_for > 0 { swept.act(:wait) }
+      expect swept.tick - (game.tick + 1) == cost
+    }
+
+    game.act(:wait)
+  }
+}
+
 test "a bridge that shifts with its plates takes the herd along, until it sinks" {
   var game = Game.new(1)
   bridge = game.earth.bridges[each(0..10)]
