@@ -50,6 +50,9 @@ pub type Game {
   claim @herd.is_dry(@terrain)
   claim @terrain == @earth.terrain(@tick)
 
+  // A herd that can't move is never on ground that will sink.
+  claim if @busy_for > 0 { @terrain.get(@herd.leader) is not some(:bridge(_)) }
+
 pub fn Game.new(seed: Int) -> Game {
   earth = World.new(seed)
   terrain = earth.terrain(0)
@@ -112,6 +115,8 @@ pub fn Game.wait_to_the_end(edit self) {
 }
 
 fn Game.walk(edit self, direction: Direction) {
+  require @busy_for == 0
+
   tile = @herd.leader.plus(direction.shift)
   if @terrain.get(tile) is none {
     @news = :sea_in_the_way
