@@ -50,9 +50,10 @@ These hold in every world, for any play. A proof says nothing about a call that 
 
 **The herd**
 - Neither the leader nor a follower is ever on a sea tile.
-- If the leader's ground sinks, it's put on the nearest land. A strip of bridge never drops it in the
-  sea before that strip's time. A leader on an island stays on that island until it steps off. That
-  it moves with a plate is only tested.
+- If the leader's ground sinks, it's put on the nearest continent or island. It's never on a bridge
+  while it has to stand still.
+- A strip of bridge never drops the leader in the sea before that strip's time, and an island keeps
+  it aboard until it steps off. That it keeps its spot on a moving plate is only tested.
 
 **Worlds**
 - There are six continents and ten rifts, and no two continents ever overlap.

@@ -56,10 +56,10 @@ test "a bridge holds no bed, and a herd that stays on it is swept ashore" {
   sunk = game.herd.leader
   game.act(:wait)
   expect game.news == :swept_ashore and game.busy_for == 10
-  expect game.terrain.get(game.herd.leader) is not none
+  expect game.terrain.get(game.herd.leader) is some(:plate(_, _)) | some(:island(_))
 
   nearer = grid.all_points().filter(tile => tile.steps_to(sunk) < game.herd.leader.steps_to(sunk))
-  expect nearer.all(tile => game.terrain.get(tile) is none)
+  expect nearer.all(tile => game.terrain.get(tile) is none | some(:bridge(_)))
 }
 
 // In this world, a strip sinks next to another that has less than five million years left.

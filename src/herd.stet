@@ -21,9 +21,9 @@ pub fn Herd.walk_to(edit self, tile: Point) {
 // Moves the herd with the ground, from the terrain `before` this tick to the terrain `after` it.
 pub fn Herd.ride(edit self, earth: World, tick: Tick, before: Terrain, after: Terrain) {
   claim @is_dry(after)
-  claim is_nearest_land(after, earth.carry(before, old @leader, tick), @leader)
+  claim is_landing(after, earth.carry(before, old @leader, tick), @leader)
 
-  @leader = nearest_land(after, earth.carry(before, @leader, tick))
+  @leader = landing(after, earth.carry(before, @leader, tick))
 
   // A follower that would be left behind, or in the sea, huddles up to the one ahead.
   var ahead = @leader
@@ -34,11 +34,12 @@ pub fn Herd.ride(edit self, earth: World, tick: Tick, before: Terrain, after: Te
   }
 }
 
-fn nearest_land(terrain: Terrain, tile: Point) -> Point {
-  claim is_nearest_land(terrain, tile, result)
+fn landing(terrain: Terrain, tile: Point) -> Point {
+  claim is_landing(terrain, tile, result)
 
   if terrain.get(tile) is not none { return tile }
-  land = grid.all_points().filter(other => terrain.get(other) is not none)
+  land =
+    grid.all_points().filter(other => terrain.get(other) is some(:plate(_, _)) | some(:island(_)))
   land.min_by(other => other.steps_to(tile)) else panic("there's no land")
 }
 
@@ -48,9 +49,14 @@ pub spec fn Herd.is_dry(self, terrain: Terrain) -> Bool {
   terrain.get(@leader) is not none and every tile in @followers { terrain.get(tile) is not none }
 }
 
-// A tile that's dry is its own nearest land.
-spec fn is_nearest_land(terrain: Terrain, from: Point, land: Point) -> Bool {
-  terrain.get(land) is not none and every other: Point {
-    if terrain.get(other) is not none { steps_between(from, land) <= steps_between(from, other) }
+// A herd on dry ground stays there. One in the sea gets to the nearest ground that will never sink.
+spec fn is_landing(terrain: Terrain, from: Point, land: Point) -> Bool {
+  if terrain.get(from) is not none { return land == from }
+  never_sinks(terrain, land) and every other: Point {
+    if never_sinks(terrain, other) { steps_between(from, land) <= steps_between(from, other) }
   }
+}
+
+spec fn never_sinks(terrain: Terrain, tile: Point) -> Bool {
+  terrain.get(tile) is some(ground) and ground is not :bridge(_)
 }
