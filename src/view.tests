@@ -76,6 +76,16 @@ test "the herd has each period's own shape, on the map and in its portrait, from
   }
 }
 
+const flood_warning = "The sea is washing over"
+
+// The strip is one tile long, so its ≈≈ is all under the leader.
+test "a herd that hides the whole of a sinking strip is still warned" {
+  var player = Player.new()
+  _ = player.press(".".repeat(123) + "wwww")
+  expect player.press(".".repeat(17)).contains(flood_warning)
+  expect player.press(".").contains("The ground sinks under the herd!")
+}
+
 test "the clock stops while the terminal is too small" {
   var player = Player.new()
   player.session.resize(each((79, 24), (80, 23)))
