@@ -86,6 +86,25 @@ test "a herd that hides the whole of a sinking strip is still warned" {
   expect player.press(".").contains("The ground sinks under the herd!")
 }
 
+test "a herd that stops on any bridge is warned for just the last seven million years" (seed: u32) {
+  set_time_limit(120s)
+  var state = App.new(seed, :playing), rng = random.new(seed)
+  for _ in 0..rng.below(200) { state.act(:wait) }
+  while state.game.terrain.get(state.game.herd.leader) is not some(:bridge(_)) {
+    if state.game.is_over() { return }
+    state.act(:walk(Direction.all[rng.below(4)]))
+  }
+
+  var is_warned = false
+  while state.game.terrain.get(state.game.herd.leader) is some(:bridge(sinks)) {
+    is_warned = draw(state).text().contains(flood_warning)
+    expect is_warned == (sinks - state.game.tick <= 14)
+    state.act(:wait)
+  }
+
+  expect is_warned or state.game.news != :swept_ashore
+}
+
 test "the clock stops while the terminal is too small" {
   var player = Player.new()
   player.session.resize(each((79, 24), (80, 23)))
