@@ -22,6 +22,7 @@
 - A tile that touches two rifts counts for the shorter one, whose letter it shows.
 - A refused step or bed takes no time.
 - A bridge shifts as its plates move, and takes the herd along.
+- A strip shows as ≈≈ for its last seven million years. While the leader stands on one, a warning takes the place of the news.
 - If the ground sinks under the herd, it's put on the nearest continent or island, and loses five million years. It never dies.
 - Every bridge outlasts the Permian, and all are gone by the end of the Cretaceous. Five of them leave an island, which crosses its rift every nine million years.
 - A rift gets no island if that would ever run into a continent, a bridge or another island.

@@ -8,7 +8,7 @@ import ./periods { Period }
 pub const width = 2 * grid.columns
 
 // A strip of bridge is awash for this many ticks before it sinks.
-const warning_ticks = 14
+pub const warning_ticks = 14
 
 pub const bridge_style = Style { color: palette.sand, background: palette.mud }
 pub const island_style = Style { color: palette.palm, background: palette.sand }

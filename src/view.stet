@@ -169,6 +169,12 @@ fn draw_keys(edit frame: Frame, keys: [(Str, Str)]) {
 }
 
 fn news_text(current: Game) -> Text {
+  // The herd hides the ≈≈ that it stands on.
+  if current.terrain.get(current.herd.leader) is some(:bridge(sinks))
+      and sinks - current.tick <= map_view.warning_ticks {
+    return "The sea is washing over the ground under the herd. Get off it!"
+  }
+
   match current.news {
     :period_began(period) => "It's the {period.title}, and your herd are {period.creature}s."
     :broke_away(plate) =>
