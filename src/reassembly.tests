@@ -43,6 +43,16 @@ test "a join moves its own two plates, and no others" {
   }
 }
 
+// In this world, the land that these three joins make has no room among the other plates.
+test "right joins pile up no land" {
+  earth = World.new(6)
+  joins = plan_for(earth, [(0, 1, :permian, 1), (2, 3, :triassic, 1), (4, 5, :jurassic, 1)])
+  var covered = Set<Point>()
+  for plate, shift in joins[2].shifts {
+    for spot in earth.map.plates[plate].spots { expect covered.add(spot.plus(shift)) }
+  }
+}
+
 test "a wrong join is carried out too, and the true map doesn't put it right" {
   earth = World.new(1)
   [join] = plan_for(earth, [(0, 2, :jurassic, 1)]) else panic("it isn't one join")
