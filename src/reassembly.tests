@@ -1,3 +1,5 @@
+import graph { UnionFind }
+import random
 import ./fossils { Bed }
 import ./periods { Period, last_tick }
 import ./world { World }
@@ -50,6 +52,35 @@ test "right joins pile up no land" {
   var covered = Set<Point>()
   for plate, shift in joins[2].shifts {
     for spot in earth.map.plates[plate].spots { expect covered.add(spot.plus(shift)) }
+  }
+}
+
+test "after any joins, plates overlap only where wrong ones have made them one piece" (seed: u32) {
+  set_time_limit(120s)
+  earth = World.new(seed)
+  var rng = random.new(seed), rifts = List.filled_by(10, rift => rift)
+  rng.shuffle(edit rifts)
+  var coasts = List.filled_by(20, at => Size(2 * rifts[at / 2] + at % 2))
+  are_right = each(true, false)
+  if not are_right { rng.shuffle(edit coasts) }
+
+  joins = plan_for(
+    earth,
+    List.filled_by(10, at => (coasts[2 * at], coasts[2 * at + 1], Period.all[at % 5], 1 + at / 5)),
+  )
+  expect joins.size == 10
+
+  var pieces = UnionFind.new()
+  for join in joins {
+    _ = pieces.union(earth.map.coast(join.coasts.0).plate, earth.map.coast(join.coasts.1).plate)
+    var owners = Map<Point, Int>()
+    for plate, shift in join.shifts {
+      for tile in earth.map.plates[plate].spots.map(spot => spot.plus(shift)) {
+        if are_right { expect tile.is_on_map() and not owners.has(tile) }
+        piece = pieces.find(plate)
+        expect owners.get_or_insert(tile, piece) == piece
+      }
+    }
   }
 }
 
