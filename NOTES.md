@@ -28,4 +28,5 @@
 - A rift gets no island if that would ever run into a continent, a bridge or another island.
 - A wrong join costs nothing, but it uses up both coasts.
 - The reassembled map shows the strongest joins first. It uses the coasts' outlines to fit them together, but only after the joins are decided. A join within land that's already in one piece moves nothing.
+- Land that's in the way of a join is moved aside. Land that wrong joins pile up shows as `><`, as does land that's sliding past other land. A wrong join may push land off the edge of the map.
 - The clock stops in the help, in a pause, and while the terminal is too small. Nothing is saved.

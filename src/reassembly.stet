@@ -34,7 +34,7 @@ pub fn plan(map: Pangaea, today: [Point], findings: Survey) -> List<Join> {
       shore = landmark(map, there).0.plus(shifts[map.coast(there).plate])
       slide(edit shifts, groups, moving, offshore.minus(shore))
       groups = groups.map(group => if group == moving { staying } else { group })
-      slide(edit shifts, groups, staying, best_nudge(map, before, shifts, groups, staying))
+      shifts = settle(map, before, shifts, groups, staying)
     }
 
     join.shifts = copy shifts
@@ -56,15 +56,50 @@ fn slide(edit shifts: List<Point>, groups: [Size], group: Size, by: Point) {
   }
 }
 
-// Where to put a new group: on the map if it fits, then clear of the other land, and then near to
-// where its plates were `before`. The larger the group, the more it's drawn to the center.
-fn best_nudge(
+// Puts a new group in the best place from which any land that it covers can be moved aside.
+fn settle(
   map: Pangaea,
   before: [Point],
   shifts: [Point],
   groups: [Size],
   group: Size,
-) -> Point {
+) -> List<Point> {
+  for nudge in nudges(map, before, shifts, groups, group) {
+    var placed: List<Point> = copy shifts
+    slide(edit placed, groups, group, nudge)
+    for other in groups {
+      if other != group and overlaps_other_land(map, placed, groups, other) {
+        aside = nudges(map, before, placed, groups, other)[0]
+        slide(edit placed, groups, other, aside)
+      }
+    }
+
+    if not groups.any(other => overlaps_other_land(map, placed, groups, other)) { return placed }
+  }
+
+  // Wrong joins can make any shape. If there's room for it nowhere, it piles up where it is.
+  copy shifts
+}
+
+fn overlaps_other_land(map: Pangaea, shifts: [Point], groups: [Size], group: Size) -> Bool {
+  var own = Set<Point>(), others = List<Point>()
+  for number, plate in map.plates {
+    tiles = plate.spots.map(spot => spot.plus(shifts[number]))
+    if groups[number] == group { own.extend(tiles) } else { others.extend(tiles) }
+  }
+
+  others.any(tile => own.has(tile))
+}
+
+// Where to put a group, best first: on the map if it fits, then clear of the other land, and then
+// near to where its plates were `before`. The larger the group, the more it's drawn to the center.
+fn nudges(
+  map: Pangaea,
+  before: [Point],
+  shifts: [Point],
+  groups: [Size],
+  group: Size,
+) -> List<Point> {
   var members = List<Size>(), tiles = List<Point>(), crowded = Layer.new<Bool>()
   for number, plate in map.plates {
     placed = plate.spots.map(spot => spot.plus(shifts[number]))
@@ -82,14 +117,11 @@ fn best_nudge(
   }
 
   middle = grid.middle_of(tiles)
-  nudges = grid.all_points().map(tile => tile.minus(middle))
-  best = nudges.min_by(nudge => {
+  grid.all_points().map(tile => tile.minus(middle)).sorted_by(nudge => {
     off_map = tiles.count(tile => not tile.plus(nudge).is_on_map())
     in_the_way = tiles.count(tile => crowded.get(tile.plus(nudge)) is not none)
     travel = members.sum(plate => shifts[plate].plus(nudge).steps_to(before[plate]).pow(2))
     off_center = members.size * middle.plus(nudge).steps_to(grid.center)
     (off_map, in_the_way, travel + off_center.pow(2))
   })
-
-  best else panic("the map has no tiles")
 }

@@ -34,7 +34,7 @@ test "when every coast is rejoined, the supercontinent is whole again in the mid
   expect earth.map.plates.all(plate => plate.spots.all(spot => spot.plus(shifts[0]).is_on_map()))
 }
 
-test "a join moves its own two plates, and no others" {
+test "a join that has room moves its own two plates, and no others" {
   earth = World.new(1)
   rift = each(0..10)
   [join] = plan_for(earth, [(2 * rift, 2 * rift + 1, :jurassic, 1)]) else panic("it isn't one join")
@@ -45,12 +45,15 @@ test "a join moves its own two plates, and no others" {
   }
 }
 
-// In this world, the land that these three joins make has no room among the other plates.
+// The land that these joins make has no room among the other plates. In world 233, they can't all
+// be moved aside from its best place, either.
 test "right joins pile up no land" {
-  earth = World.new(6)
-  joins = plan_for(earth, [(0, 1, :permian, 1), (2, 3, :triassic, 1), (4, 5, :jurassic, 1)])
+  (seed, rifts): (Int, List<Size>) = each((6, [0, 1, 2]), (233, [0, 1, 4, 5]))
+  earth = World.new(seed)
+  pairs: List<(Size, Size, Period, Size)> =
+    List.filled_by(rifts.size, at => (2 * rifts[at], 2 * rifts[at] + 1, Period.all[at], 1))
   var covered = Set<Point>()
-  for plate, shift in joins[2].shifts {
+  for plate, shift in plan_for(earth, pairs)[rifts.size - 1].shifts {
     for spot in earth.map.plates[plate].spots { expect covered.add(spot.plus(shift)) }
   }
 }
