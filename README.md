@@ -52,8 +52,8 @@ These hold in every world, for any play. A proof says nothing about a call that 
 - Neither the leader nor a follower is ever on a sea tile.
 - If the leader's ground sinks, it's put on the nearest continent or island. It's never on a bridge
   while it has to stand still.
-- A strip of bridge never drops the leader in the sea before that strip's time, and an island keeps
-  it aboard until it steps off. That it keeps its spot on a moving plate is only tested.
+- A strip of bridge never drops the leader in the sea before that strip's time. As time passes, it
+  keeps its spot on a drifting plate, or stays aboard its island.
 
 **Worlds**
 - There are six continents and ten rifts, and no two continents ever overlap.

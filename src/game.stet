@@ -150,6 +150,12 @@ fn Game.leave_bed(edit self) {
 fn Game.pass_tick(edit self) {
   require @tick < last_tick
 
+  // The leader keeps its spot on a plate, and its island. A bridge costs it no time until it sinks.
+  claim match (old @terrain).get(old @herd.leader) {
+    some(:bridge(sinks)) => @tick >= sinks or @busy_for == 0
+    ground => @terrain.get(@herd.leader) == ground
+  }
+
   @tick += 1
   if @busy_for > 0 { @busy_for -= 1 }
   if news_at(@earth.value, @tick) is some(news) { @news = news }
