@@ -28,3 +28,23 @@ test "a coast is on its own plate, beside the plate across the rift, and shares 
     }
   }
 }
+
+test "every spot that touches another plate is on a coast, of the shortest rift that it touches" (
+  seed: u32,
+) {
+  set_time_limit(120s)
+  map = from_seed(seed)
+  for number, plate in map.plates {
+    for spot in plate.spots {
+      touched = map.rifts.filter(rift => {
+        rift.borders(number) and rift.coasts.any(coast => {
+          coast.plate != number
+            and map.plates[coast.plate].spots.any(other => other.steps_to(spot) == 1)
+        })
+      })
+
+      shortest = touched.map(rift => rift.seams.size).min()
+      expect map.coast_at(spot).map(coast => map.rifts[coast / 2].seams.size) == shortest
+    }
+  }
+}
