@@ -173,4 +173,23 @@ test "a herd that boards either end of an island stays aboard for as long as it 
   }
 }
 
+test "the news tells of each plate that sets off, and of each bridge's end and its island" {
+  var game = Game.new(1), told: List<News> = [game.news]
+  while not game.is_over() {
+    game.act(:wait)
+    told.push(game.news)
+  }
+
+  for plate in 0..6 {
+    shifts = List.filled_by(last_tick + 1, tick => game.earth.motion.shift(plate, tick))
+    expect told.find(:broke_away(plate)) == shifts.find_where(shift => shift != grid.no_shift)
+  }
+
+  for rift, bridge in game.earth.bridges {
+    has_island = game.earth.islands.any(island => island.rift == rift)
+    expect told[bridge.gone_at()]
+      == if has_island { :island_adrift(rift) } else { :bridge_sank(rift) }
+  }
+}
+
 test "a simple plan rejoins most coasts" { expect bot.play(each(0..4)).game.survey().score() >= 14 }

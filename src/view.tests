@@ -138,6 +138,19 @@ test "the ending owns up to ties and wrong joins" {
   expect player.press("\r").contains(summary)
 }
 
+test "a wrong join is called wrong, and the land that it piles up is marked" {
+  var player = Player.new()
+  _ = player.finish("ss sddd ")
+  player.idle(3s)
+  expect player.look().contains("by 1 matching bed. Wrong!") and player.look().contains("><")
+}
+
+test "skipping to the geologist lets the continents finish their drift" {
+  var player = Player.new()
+  _ = player.finish("")
+  expect player.state.game.is_over()
+}
+
 test "keys that were meant for the herd don't skip the ending" {
   var player = Player.new()
   _ = player.finish("ss s ")
@@ -149,6 +162,12 @@ test "after the score, the same world can be played afresh" {
   _ = player.finish("ss s ")
   expect player.press("\rr").contains("299 million")
   expect player.state.seed == 1 and player.state.game.record.beds.is_empty()
+}
+
+test "after the score, n starts a random world" {
+  var player = Player.new(seed: 100_000)
+  _ = player.finish("")
+  expect player.press("\rn").contains("299 million") and player.state.seed < 100_000
 }
 
 table key_for(action: game.Action) -> Str {
@@ -184,6 +203,12 @@ test "the clock stands still on the title page, in the help and in a pause" {
   expect player.press(" ").contains("leave a bed") and player.state.game.record.beds.is_empty()
   player.idle(1s)
   expect player.state.game.tick == 2
+}
+
+test "Esc pauses the game, and goes on with it" {
+  var player = Player.new()
+  expect player.press("\x1b").contains("Paused")
+  expect player.press("\x1b").contains("leave a bed")
 }
 
 test "one stray q doesn't throw a game away" {
