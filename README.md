@@ -65,19 +65,20 @@ These hold in every world, for any play. A proof says nothing about a call that 
   shore every 18 million years. No continent, bridge or other island ever covers it.
 
 The last three hold because the generator checks each draft of a world for blocked or late bridges
-and for too few islands, and draws again if it finds any. It's proved that those checks are enough.
-That a draft always passes in the end is only tested.
+and for too few islands with a clear course, and draws again if it finds any. It's proved that those
+checks are enough. That a draft always passes in the end is only tested.
 
 ## What's checked at run time
 The herd starts on land, no ground leaves the map, and an island has water to float in. The game
-panics if one of these fails.
+panics if one of these fails. In play, that undoes the move and says so on the last row.
 
 ## What else is only tested
 - Once the bridges are gone, islands alone lead from any continent to any other, given time. That's
   tried in 13 numbered worlds and in generated ones, with the clock running on past the game's end.
-- A simple bot scores at least 14 in the worlds that it's tried on. Not every world is known to allow
-  20.
-- The screens, including beds that drift with their plates and the herd's shape in each period.
+- A simple bot scores at least 14 in worlds 0 to 3, and 20 in world 14. Not every world is known to
+  allow 20.
+- The screens, including beds that drift with their plates, the herd's shape in each period, and the
+  warning that its strip is about to sink.
 - What each action costs, how the followers trail, the keys, and the reassembled map.
-- The terminal is put back after `q`, Ctrl-C, a signal to stop or the end of the input. After a
-  panic, that's left to the terminal library, and isn't tested here.
+- The terminal is put back after `q`, Ctrl-C, a signal to stop or the end of the input, and when
+  you quit after a panic.

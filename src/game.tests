@@ -10,6 +10,13 @@ fn Game.put_herd_on(edit self, is_wanted: fn(world.Ground) -> Bool) {
   @herd = Herd.new(tile else panic("there's no such ground"))
 }
 
+// No play leads to this game. Its next tick panics, since there's no such island.
+pub fn broken() -> Game {
+  var game = Game.new(1)
+  game.terrain.put(game.herd.leader, :island(99))
+  game
+}
+
 test "a step takes a tick, and the followers walk in the leader's tracks" {
   var game = Game.new(1)
   start = game.herd.leader

@@ -1,7 +1,9 @@
 // These tests run the real main on a fake terminal. Time is simulated, so waiting takes no time.
+import sim
 import sockets { FakeSignals }
 import system { FakeEnv, FakeLog, FakeStdin, FakeStdout }
 import unix { FakeTerminal, SignalKind }
+import ./game
 
 with Env = FakeEnv.new(),
   Log = FakeLog.new(),
@@ -61,6 +63,16 @@ test "at any stage, the terminal is put back after any signal to stop" {
   Signals.after(2s, signal)
   _ = main()
   expect is_terminal_back() and Signals.exit_signal == signal
+}
+
+test "after a panic in play, the player is told, can still quit, and gets the terminal back" {
+  run_as_written()
+  sim.allow_panics(1)
+  var state = App { seed: 1, game: game.broken(), stage: :playing }
+  Stdin.after(100ms, ".")
+  Stdin.after(200ms, "qq")
+  expect run_on_screen(edit state) == :quit and is_terminal_back()
+  expect Stdout.out.contains("bug")
 }
 
 test "it says so if there's no terminal" {
