@@ -3,7 +3,10 @@
 ## Open questions
 - **May the geologist notice that two coasts are on the same continent?** The spec says "only their counts", so no. Such a pair can be joined. It's a wrong join, and scores nothing.
 - **Is it a tie if one of two equal candidates has a better match elsewhere?** Here it isn't. The geologist settles the stronger match first, and then looks at the coasts that are left.
-- **Is a herd marooned if time runs out before it could reach a far continent?** Here it isn't, since islands lead there. In about one world in eleven, the longest such trip takes more time than is left when the last bridge sinks.
+- **Is a herd marooned if time runs out before it could reach a far continent?** Here it isn't, since islands lead there. In about one world in thirteen, the longest such trip takes more time than is left when the last bridge sinks. Such worlds could be redrawn.
+- **Must every world allow a perfect score?** Here it needn't. A simple bot got 20 in 15 of 200 worlds, and never less than 12. The best score in the others isn't known.
+- **May the final picture use the true map?** Here it does, but only to fit two coasts together once they've been joined. The joins and the score don't.
+- **Should letter keys work with Caps Lock on?** Here they don't, though the arrows, space and Esc do.
 
 ## Rules that must always hold
 1. A fossil bed stays at the same spot on its plate forever.
