@@ -66,8 +66,6 @@ fn Island.has_clear_course(
   }
 
   for tick in @floats_at..=last_tick {
-    invariant every done in @floats_at..tick { @misses_all(map, motion, spans, others, done) }
-
     if @lane(map, motion, tick) is none or @collides(map, motion, spans, others, tick) {
       return false
     }

@@ -65,8 +65,6 @@ fn World.lay_islands(self, edit terrain: Terrain, tick: Tick) {
   claim @shows_islands(terrain, @islands.size, tick)
 
   for number, island in @islands {
-    invariant @shows_islands(terrain, number, tick)
-
     if tick < island.floats_at { continue }
     tiles = island.tiles(@map, @motion, tick)
     prove every tile in tiles {
@@ -94,8 +92,6 @@ fn World.lay_bridges(self, edit terrain: Terrain, tick: Tick) {
 
   for number, rift in @map.rifts {
     for at, sinks in @bridges[number].sinks {
-      invariant every done in 0..at { @shows_strip(terrain, number, done, tick) }
-
       if tick < sinks {
         lay_strip(edit terrain, @motion.stretch(rift, rift.seams[at], tick), sinks)
       }
