@@ -19,6 +19,8 @@ It needs a UTF-8 terminal of at least 80 by 24.
 | `?` | show the help |
 | `p`, `q` or Esc | pause, after which `q` quits and `g` skips to the geologist |
 
+A capital does just what its small letter does, so Caps Lock makes no difference.
+
 ## How to score
 The lettered tiles are coasts: the two rows of A are the two sides of rift A. The geologist doesn't
 see the letters or the map, only how many beds of each period a coast has. Two coasts match by the

@@ -21,6 +21,26 @@ test "q quits, and the terminal is put back" {
   expect Stdout.out.contains("million")
 }
 
+test "Q pauses, and a second Q quits" {
+  run_as_written()
+  Env.arguments = ["--world", "14"]
+  Stdin.after(1s, "\rQ")
+  Stdin.after(2s, "Q")
+  expect main() == 0 and Stdout.out.contains("Paused")
+}
+
+test "one Q quits if the terminal is too small" {
+  run_as_written()
+  Env.arguments = ["--world", "14"]
+  Terminal.columns = 60
+  Terminal.rows = 20
+  Stdin.after(1s, "\rQ")
+  expect main() == 0
+
+  // The cursor jumps over the spaces.
+  expect "at least 80 by 24".words().all(word => Stdout.out.contains(word))
+}
+
 test "Ctrl-C isn't a success" {
   run_as_written()
   Stdin.after(1s, "\x03")

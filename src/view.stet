@@ -37,7 +37,7 @@ pub fn show(edit state: App) {
     is_too_small = columns < screen_columns or rows < screen_rows
 
     // Q is next to W and A, so in mid-game it only pauses.
-    if (is_too_small or state.stage is not :playing) and ui.is_pressed(:char('q')) { ui.quit() }
+    if (is_too_small or state.stage is not :playing) and is_pressed(:char('q')) { ui.quit() }
 
     // The clock stops too, since nobody could play.
     if is_too_small {
@@ -62,16 +62,21 @@ pub fn show(edit state: App) {
   })
 }
 
-fn is_any_pressed(keys: [tui.Key]) -> Bool { keys.any(key => ui.is_pressed(key)) }
+// Ask for every key through this, and for a letter by its small form. Its capital counts too.
+fn is_pressed(key: tui.Key) -> Bool {
+  ui.is_pressed(key) or (key is :char(letter) and ui.is_pressed(:char(letter.upper_ascii())))
+}
+
+fn is_any_pressed(keys: [tui.Key]) -> Bool { keys.any(key => is_pressed(key)) }
 
 fn play(edit state: App) {
   for direction in Direction.all {
     if is_any_pressed(keys_for(direction)) { state.act(:walk(direction)) }
   }
 
-  if ui.is_pressed(:char(' ')) { state.act(:leave_bed) }
-  if ui.is_pressed(:char('.')) { state.act(:wait) }
-  if ui.is_pressed(:char('?')) { state.stage = :reading }
+  if is_pressed(:char(' ')) { state.act(:leave_bed) }
+  if is_pressed(:char('.')) { state.act(:wait) }
+  if is_pressed(:char('?')) { state.stage = :reading }
   if is_any_pressed([:char('p'), :char('q'), :escape]) { state.stage = :paused }
 
   // The timer is named after the tick, so it starts again when a step has used that tick up.
@@ -81,19 +86,19 @@ fn play(edit state: App) {
 
 fn pause(edit state: App) {
   if is_any_pressed([:char('p'), :enter, :char(' '), :escape]) { state.stage = :playing }
-  if ui.is_pressed(:char('?')) { state.stage = :reading }
-  if ui.is_pressed(:char('g')) { state.end_early() }
+  if is_pressed(:char('?')) { state.stage = :reading }
+  if is_pressed(:char('g')) { state.end_early() }
 }
 
 fn watch(edit state: App) {
   if edit state.stage is :over(scene) and not scene.is_done() {
     if ui.every("ending", ending_beat) { scene.advance() }
-    if ui.is_pressed(:enter) { scene.skip() }
+    if is_pressed(:enter) { scene.skip() }
     return
   }
 
-  if ui.is_pressed(:char('r')) { state = App.new(state.seed, :playing) }
-  if ui.is_pressed(:char('n')) { state = App.new(app.random_seed(), :playing) }
+  if is_pressed(:char('r')) { state = App.new(state.seed, :playing) }
+  if is_pressed(:char('n')) { state = App.new(app.random_seed(), :playing) }
 }
 
 fn draw(state: App) -> Frame {

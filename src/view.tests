@@ -1,4 +1,5 @@
 // A Session runs the view with no terminal.
+import clock { FakeRandom }
 import random
 import ./bot
 import ./periods { Period }
@@ -12,9 +13,11 @@ fn Player.new(seed: Int = 1) -> Player {
   player
 }
 
-fn Player.look(edit self) -> Text {
-  @session.render((edit provider) => with ui.View = edit provider { show(edit @state) }).text()
+fn Player.frame(edit self) -> Frame {
+  @session.render((edit provider) => with ui.View = edit provider { show(edit @state) })
 }
+
+fn Player.look(edit self) -> Text { @frame().text() }
 
 fn Player.press(edit self, keys: Str) -> Text {
   @session.send_keys(keys)
@@ -31,7 +34,7 @@ fn Player.idle(edit self, time: Duration) {
 test "the herd walks by the arrows, WASD or HJKL" {
   var player = Player.new()
   start = player.state.game.herd.leader
-  _ = player.press(each("\x1b[A\x1b[A\x1b[B\x1b[C\x1b[C\x1b[D", "wwsdda", "kkjllh"))
+  _ = player.press(each("\x1b[A\x1b[A\x1b[B\x1b[C\x1b[C\x1b[D", "wwsdda", "kkjllh", "wWsDdA"))
   expect player.state.game.herd.leader == start.plus(grid.Point { x: 1, y: -1 })
 }
 
@@ -216,6 +219,52 @@ test "one stray q doesn't throw a game away" {
   expect player.press("q").contains("Paused") and not player.session.has_quit()
   _ = player.press("q")
   expect player.session.has_quit()
+}
+
+// The line of either ledger for the rift with this letter.
+fn ledger_line(screen: Str, rift: Char) -> Text {
+  line = screen.lines()[1 + panel.ledger_row + Int(rift) - Int('A')]
+  line.char_list()[panel_column..].map(cell => "{cell}").join("")
+}
+
+test "capitals walk, and pause, as small letters do" {
+  var capital = Player.new(seed: 14), small = Player.new(seed: 14)
+  shown = capital.press("WW SSDD P")
+  expect shown == small.press("ww ssdd p")
+  expect shown.contains("Paused") and shown.contains("293 million")
+  for line in [ledger_line(shown, 'D'), ledger_line(shown, 'G')] {
+    expect line.count("▲") == 1 and line.contains("✗")
+  }
+}
+
+test "P, G and Enter lead to the score, and R starts the world again" {
+  var player = Player.new(seed: 14)
+  expect player.press("PG\r").contains("0 of 20 coasts rejoined, 20 with no match.")
+  expect player.press("R").contains("299 million") and player.state.seed == 14
+}
+
+test "every letter does the same, capital or small, on every screen" {
+  // The game, the help, a pause, the geologist at work and the score.
+  var start = Player.new(seed: 100_000)
+  _ = start.press("d " + each("", "?", "p", "pg", "pg\r"))
+  for size in [(80, 24), (60, 20)] {
+    for letter in "abcdefghijklmnopqrstuvwxyz".chars {
+      var small = Player { state: start.state, session: ui.Session.new(size) }
+      var capital = Player { state: start.state, session: ui.Session.new(size) }
+
+      // Both get the same random world from n.
+      with Random = FakeRandom.new() { _ = small.press("{letter}") }
+      with Random = FakeRandom.new() { _ = capital.press("{letter.upper_ascii()}") }
+      expect capital.look() == small.look() and capital.state == small.state
+      expect capital.session.has_quit() == small.session.has_quit()
+    }
+  }
+}
+
+test "a letter with Ctrl or Alt still does nothing" {
+  var player = Player.new()
+  before = player.look()
+  expect player.press(each("\x17", "\x1bw", "\x1bW")) == before
 }
 
 test "the geologist comes by itself when time runs out" {
