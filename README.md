@@ -31,6 +31,10 @@ So give both sides of a rift the same beds, and give each rift a different numbe
 beside the map shows what the geologist would say now: `✓` rejoined, `=` a tie, `✗` a wrong join.
 Its last column is how many million years each bridge has left.
 
+A coast shows a mark for each bed, but with more than five beds, its five columns count the five
+periods, oldest first and each in its own color: `·` for none, a digit for one to nine, and `+` for
+ten or more.
+
 ## What's proved
 These hold in every world, for any play. A proof says nothing about a call that panics or never ends.
 

@@ -90,13 +90,31 @@ fn listed(counts: Counts) -> List<Period> {
 pub fn draw_beds(edit frame: Frame, beds: [Period], plate: Size) {
   background = palette.plate_tints[plate].darker()
   for at in 0..marks_per_coast {
-    if at == marks_per_coast - 1 and beds.size > marks_per_coast {
-      frame.append("+", Style { color: palette.bone, background })
-    } else if beds.get(at) is some(period) {
-      frame.append(period.mark, Style { color: palette.period(period), background, bold: true })
+    if column(beds, at) is some((glyph, period)) {
+      frame.append(glyph, Style { color: palette.period(period), background, bold: true })
     } else {
       frame.append(" ", Style { background })
     }
+  }
+}
+
+// What one of a coast's columns shows, and in which period's color. Each bed has a column if they
+// all fit, and otherwise each period has one.
+fn column(beds: [Period], at: Size) -> (Text, Period)? {
+  if beds.size <= marks_per_coast {
+    period = try beds.get(at)
+    return (period.mark, period)
+  }
+
+  period = Period.all[at]
+  (count_glyph(beds.count(bed => bed == period)), period)
+}
+
+fn count_glyph(count: Size) -> Text {
+  match count {
+    0 => "·"
+    1..=9 => "{count}"
+    else => "+"
   }
 }
 

@@ -43,11 +43,35 @@ test "the panel names the period, the herd's shape and the time that's left" {
   expect panel_after(List.filled(94, Action.wait)).contains("Triassic      51 My")
 }
 
-test "the ledger marks each bed by its own period, and says when there are too many to show" {
-  (counts, marks): (Counts, Str) =
-    each(([1, 1, 1, 1, 1], "▲▼ΓΨ●"), ([0, 4, 0, 0, 0], "▼▼▼▼"), ([0, 0, 3, 0, 3], "ΓΓΓ●+"))
-
+fn coast_drawn(counts: Counts) -> Frame {
   var frame = Frame.new((width, 1))
   draw_beds(edit frame, listed(counts), 0)
-  expect frame.text().trim() == marks
+  frame
+}
+
+test "the ledger marks up to five beds, each by its own period" {
+  (counts, marks): (Counts, Str) =
+    each(([0, 0, 0, 0, 0], ""), ([1, 1, 1, 1, 1], "▲▼ΓΨ●"), ([0, 4, 0, 0, 0], "▼▼▼▼"))
+
+  expect coast_drawn(counts).text().trim() == marks
+}
+
+test "with more than five beds, the ledger counts each period's" {
+  (counts, shown): (Counts, Str) = each(
+    ([0, 0, 3, 0, 3], "··3·3"),
+    ([1, 1, 1, 1, 2], "11112"),
+    ([4, 5, 6, 7, 8], "45678"),
+    ([9, 10, 0, 11, 100], "9+·++"),
+  )
+
+  expect coast_drawn(counts).text().trim() == shown
+}
+
+test "each mark and each count is in its period's color, on its plate's" {
+  counts: Counts = each([1, 1, 1, 1, 1], [6, 0, 10, 1, 0], [0, 12, 0, 0, 9])
+  runs = coast_drawn(counts).runs()[0]
+  for at, period in [Period.permian, :triassic, :jurassic, :cretaceous, :paleogene] {
+    expect runs[at].text.char_count() == 1 and runs[at].style.color == palette.period(period)
+    expect runs[at].style.background == palette.plate_tints[0].darker()
+  }
 }

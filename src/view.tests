@@ -224,7 +224,7 @@ test "one stray q doesn't throw a game away" {
 // The line of either ledger for the rift with this letter.
 fn ledger_line(screen: Str, rift: Char) -> Text {
   line = screen.lines()[1 + panel.ledger_row + Int(rift) - Int('A')]
-  line.char_list()[panel_column..].map(cell => "{cell}").join("")
+  line.pad_end(screen_columns).char_list()[panel_column..].map(cell => "{cell}").join("")
 }
 
 test "capitals walk, and pause, as small letters do" {
@@ -265,6 +265,24 @@ test "a letter with Ctrl or Alt still does nothing" {
   var player = Player.new()
   before = player.look()
   expect player.press(each("\x17", "\x1bw", "\x1bW")) == before
+}
+
+// In world 14, these leave five Permian beds on the second coast of rift I.
+const five_beds = "dddd d d d d "
+
+test "a sixth bed turns a coast's marks into counts" {
+  var player = Player.new(seed: 14)
+  expect ledger_line(player.press(five_beds), 'I').contains("│▲▲▲▲▲ ")
+  expect ledger_line(player.press("dw "), 'I').contains("│6···· ")
+}
+
+test "a crowded coast shows each period's count, in play and in the geologist's ledger" {
+  var player = Player.new(seed: 14)
+  for keys in [five_beds + ".".repeat(80) + "dw ", "pg", "\r"] {
+    expect ledger_line(player.press(keys), 'I').contains("│51··· ")
+  }
+
+  expect player.look().contains("coasts rejoined")
 }
 
 test "the geologist comes by itself when time runs out" {
