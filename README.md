@@ -54,6 +54,10 @@ These hold in every world, for any play. A proof says nothing about a call that 
 - No clear match is left unjoined.
 - The score is the number of coasts that are joined to the other side of their own rift.
 
+**The ledger**
+- A coast's five columns tell exactly how many beds of each period it has, up to nine of each, even
+  without their colors. Drawing them on their rift's line, and in those colors, is only tested.
+
 **The herd**
 - Neither the leader nor a follower is ever on a sea tile.
 - If the leader's ground sinks, it's put on the nearest continent or island. It's never on a bridge

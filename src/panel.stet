@@ -84,13 +84,18 @@ pub fn draw_rift(edit frame: Frame, current: Game, findings: Survey, rift: Size,
 }
 
 fn listed(counts: Counts) -> List<Period> {
-  Period.all.flat_map(period => List.filled(counts[Int(period)], period))
+  claim every period: Period { result.count(bed => bed == period) == counts[Int(period)] }
+
+  var beds = List<Period>()
+  for period in Period.all { beds.grow_by(counts[Int(period)], period) }
+  beds
 }
 
 pub fn draw_beds(edit frame: Frame, beds: [Period], plate: Size) {
   background = palette.plate_tints[plate].darker()
+  shown = columns(beds)
   for at in 0..marks_per_coast {
-    if column(beds, at) is some((glyph, period)) {
+    if shown.get(at) is some(Column { glyph, period }) {
       frame.append(glyph, Style { color: palette.period(period), background, bold: true })
     } else {
       frame.append(" ", Style { background })
@@ -98,19 +103,25 @@ pub fn draw_beds(edit frame: Frame, beds: [Period], plate: Size) {
   }
 }
 
-// What one of a coast's columns shows, and in which period's color. Each bed has a column if they
-// all fit, and otherwise each period has one.
-fn column(beds: [Period], at: Size) -> (Text, Period)? {
-  if beds.size <= marks_per_coast {
-    period = try beds.get(at)
-    return (period.mark, period)
+// A column takes its period's color.
+data Column { glyph: Text, period: Period }
+
+// Each of a coast's beds has a column if they all fit, and otherwise each period has one.
+fn columns(beds: [Period]) -> List<Column> {
+  claim every period: Period {
+    read_off(result, period) == min(beds.count(bed => bed == period), 10)
   }
 
-  period = Period.all[at]
-  (count_glyph(beds.count(bed => bed == period)), period)
+  if beds.size <= marks_per_coast {
+    return beds.map(period => Column { glyph: period.mark, period })
+  }
+
+  Period.all.map(period => Column { glyph: count_glyph(beds.count(bed => bed == period)), period })
 }
 
 fn count_glyph(count: Size) -> Text {
+  claim result == numerals[min(count, 10)]
+
   match count {
     0 => "·"
     1..=9 => "{count}"
@@ -150,4 +161,23 @@ fn prospect(findings: Survey, coast: Size) -> Text {
     :tied => "{name} is in a tie"
     else => "{name} has no match yet"
   }
+}
+
+// The terms that the claims use.
+
+// A player reads each of these as its position, so a + is read as ten.
+const numerals: [Str; 11] = ["·", "1", "2", "3", "4", "5", "6", "7", "8", "9", "+"]
+
+// How many beds of a period a player reads off a coast's columns, without needing their colors.
+spec fn read_off(shown: [Column], period: Period) -> Int {
+  if shown.get(Int(period)) is some(own) and numerals.find(own.glyph) is some(count) {
+    return count
+  }
+
+  shown.count(column => column.glyph == period.mark)
+}
+
+// The ledger never hides what has to be matched on the far side.
+pub proof fn counts_can_be_read(counts: Counts, period: Period) {
+  claim read_off(columns(listed(counts)), period) == min(counts[Int(period)], 10)
 }
