@@ -1,3 +1,4 @@
+import random
 import ./bot
 import ./periods { Period }
 
@@ -23,4 +24,29 @@ test "beds stay on their plates as the geologist slides them together" {
   }
 
   expect map_view.beds_shown(draw_map(finished, scene)).size == finished.record.beds.size
+}
+
+test "at every beat, the panel scores the right joins so far, and none of the wrong ones" {
+  set_time_limit(120s)
+  perfect = bot.play(14).actions
+  var rng = random.new(14), games_with_both = 0
+  for _ in 0..10 {
+    // Leaving a third of the beds out of a perfect game makes some of its joins wrong.
+    var finished = Game.new(14)
+    for action in perfect {
+      if action is not :leave_bed or rng.below(3) > 0 { finished.act(action) }
+    }
+
+    var scene = Ending.new(finished), right = 0
+    while not scene.is_done() {
+      scene.advance()
+      right = scene.shown().count(join => join.coasts.0 / 2 == join.coasts.1 / 2)
+      shown = draw_panel(finished, scene).text()
+      expect shown.contains("Score {2 * right} of 20") and shown.count(" +2") == right
+    }
+
+    if 0 < right < scene.shown().size { games_with_both += 1 }
+  }
+
+  expect games_with_both > 0
 }

@@ -148,6 +148,17 @@ test "a wrong join is called wrong, and the land that it piles up is marked" {
   expect player.look().contains("by 1 matching bed. Wrong!") and player.look().contains("><")
 }
 
+test "the running score doesn't count a wrong join" {
+  var player = Player.new(seed: 14)
+  _ = player.finish("ww ssdd ")
+  player.idle(3s)
+  shown = player.look()
+  expect shown.contains(
+    "Pilbara's coast D is joined to Pilbara's coast G by 1 matching bed. Wrong!"
+  )
+  expect shown.contains("Score 0 of 20")
+}
+
 test "skipping to the geologist lets the continents finish their drift" {
   var player = Player.new()
   _ = player.finish("")
