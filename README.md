@@ -52,7 +52,8 @@ These hold in every world, for any play. A proof says nothing about a call that 
 - A join is between two coasts that have beds of the same period. Any rival is a worse match, or has
   a still better partner. If two coasts have the same counts, no third is joined to either.
 - No clear match is left unjoined.
-- The score is the number of coasts that are joined to the other side of their own rift.
+- The score is the number of coasts that are joined to the other side of their own rift. While the
+  geologist works, it counts just those among the joins shown so far. Printing it is only tested.
 
 **The ledger**
 - A coast's five columns tell exactly how many beds of each period it has, up to nine of each, even
@@ -89,6 +90,7 @@ panics if one of these fails. In play, that undoes the move and says so on the l
   allow 20.
 - The screens, including beds that drift with their plates, the herd's shape in each period, and the
   warning that its strip is about to sink.
+- Each of the 26 letters does the same, capital or small, on every screen.
 - What each action costs, how the followers trail, the keys, and the reassembled map.
 - The terminal is put back after `q`, Ctrl-C, a signal to stop or the end of the input, and when
   you quit after a panic.

@@ -56,6 +56,12 @@ pub fn draw_panel(finished: Game, scene: Ending) -> Frame {
     joined.count(coast => scene.findings.verdict(coast) is :rejoined)
   }
 
+  // Only a coast that's joined to the other side of its own rift has scored so far.
+  prove scene.is_done()
+    or score == joined.count(coast => {
+      scene.findings.partners.get(coast) is some(some(partner)) and partner / 2 == coast / 2
+    })
+
   frame.put(0, 6, "Score {score} of {scene.findings.counts.size}", palette.ink(bold: true))
   frame.put(0, panel.ledger_row - 1, "rift  beds", palette.ink(palette.ash))
   for rift in 0..finished.earth.map.rifts.size {
