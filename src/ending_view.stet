@@ -50,18 +50,7 @@ pub fn draw_panel(finished: Game, scene: Ending) -> Frame {
   frame.put(0, 5, "The geologist", palette.ink(palette.foam, bold: true))
 
   joined = joined_coasts(scene)
-  score = if scene.is_done() {
-    scene.findings.score()
-  } else {
-    joined.count(coast => scene.findings.verdict(coast) is :rejoined)
-  }
-
-  // Only a coast that's joined to the other side of its own rift has scored so far.
-  prove scene.is_done()
-    or score == joined.count(coast => {
-      scene.findings.partners.get(coast) is some(some(partner)) and partner / 2 == coast / 2
-    })
-
+  score = score_so_far(scene)
   frame.put(0, 6, "Score {score} of {scene.findings.counts.size}", palette.ink(bold: true))
   frame.put(0, panel.ledger_row - 1, "rift  beds", palette.ink(palette.ash))
   for rift in 0..finished.earth.map.rifts.size {
@@ -75,6 +64,21 @@ pub fn draw_panel(finished: Game, scene: Ending) -> Frame {
   }
 
   frame
+}
+
+fn score_so_far(scene: Ending) -> Int {
+  claim if scene.is_done() { result == scene.findings.score() }
+
+  // Only a coast that has been joined to the other side of its own rift counts.
+  claim if not scene.is_done() {
+    result == joined_coasts(scene).count(coast => {
+      scene.findings.partners.get(coast) is some(some(partner)) and partner / 2 == coast / 2
+    })
+  }
+
+  if scene.is_done() { return scene.findings.score() }
+  joined = joined_coasts(scene)
+  joined.count(coast => scene.findings.verdict(coast) is :rejoined)
 }
 
 table note(verdict: Verdict) -> Str {
