@@ -1,5 +1,8 @@
 # Notes
 
+## Open questions
+- Should a talent's news show while the leader is on a sinking strip? The ticket has the news line tell what `t` did, but the flood warning already takes that line there. For now the warning wins, as it does over a refused bed, and only the panel shows whether the talent was used.
+
 ## Rules that must always hold
 1. A fossil bed stays at the same spot on its plate forever.
 2. The geologist goes only by how many beds of each period a coast has, and never by the true map.
@@ -11,6 +14,9 @@
 8. A letter does the same thing, capital or small, on every screen.
 9. I can read from the ledger exactly how many beds of each period a coast has, up to nine of each.
 10. No score on the screen ever counts a wrong join.
+11. I get each shape's talent at most once, and nothing of it works outside its own period.
+12. No talent leaves any of my herd in the sea, or changes a bed that's already there.
+13. If I never press `t`, talents make no difference to any world, cost, join or score.
 
 ## Other rules
 - A game runs from 299 to 23 million years ago, over five periods. Left alone, a million years pass each second.
@@ -18,7 +24,12 @@
 - A tile holds one bed. A bed can be left inland, where it counts for nothing, but not on a bridge or an island.
 - A bed belongs to the period in which it was begun. A key pressed while the herd rests first finishes the rest.
 - A tile that touches two rifts counts for the shorter one, whose letter it shows.
-- A refused step or bed takes no time.
+- A refused step, bed or talent takes no time, and a refused talent isn't used up.
+- A talent that's unused or under way is lost when its period ends. A rest that it began runs on in full, as a bed's does.
+- A second `t` is refused while a talent is under way, and leaves that as it was.
+- Of the beds of one dig, the leader's is the first, so it's home if there was none before.
+- Steps on dry ground don't use up a wade. Longnecks may wade onto a strip that's about to sink, and go down with it.
+- After wading, going home or floating, the followers are all on the leader's tile, and the herd faces the way that it went.
 - A bridge shifts as its plates move, and takes the herd along.
 - A strip shows as ≈≈ for its last seven million years. While the leader stands on one, a warning takes the place of the news.
 - If the ground sinks under the herd, it's put on the nearest continent or island, and loses five million years. It never dies.
