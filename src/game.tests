@@ -1,4 +1,6 @@
+import codec
 import random
+import sha256
 import ./bot
 
 fn Game.wait_until(edit self, tick: Int) {
@@ -200,3 +202,36 @@ test "the news tells of each plate that sets off, and of each bridge's end and i
 }
 
 test "a simple plan rejoins most coasts" { expect bot.play(each(0..4)).game.survey().score() >= 14 }
+
+// Plays a whole game at random, and boils down where and when the herd was after each action, the
+// beds that it left, the joins and the score.
+fn fingerprint(seed: Int) -> Text {
+  var game = Game.new(seed), rng = random.new(seed), story = ""
+  while not game.is_over() {
+    game.act(match rng.below(20) {
+      0 => :leave_bed
+      1 => :wait
+      else => :walk(Direction.all[rng.below(4)])
+    })
+
+    story.add("{game.tick} {game.busy_for} {game.herd}\n")
+  }
+
+  findings = game.survey()
+  for coast, partner in findings.partners {
+    if partner is some(other) { story.add("{coast} is joined to {other}\n") }
+  }
+
+  story.add("{game.record.beds} {findings.score()}")
+  codec.hex(sha256.sha256(story)[..6])
+}
+
+// These were recorded before there were talents.
+test fingerprint {
+  0  => "6ba2a2730930"
+  1  => "07b31ef9f794"
+  2  => "ed4bebc1fb34"
+  3  => "a116bc466c88"
+  14 => "38e36857a341"
+  99 => "c2111f249761"
+}
