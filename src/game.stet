@@ -1,4 +1,6 @@
 // One run through the ages: the clock, the herd, and the beds that it leaves.
+part talents
+
 import ./fossils { Bed, Record }
 import ./grid { Direction, Point }
 import ./herd { Herd }
@@ -10,7 +12,7 @@ import ./world { Terrain, World }
 pub const ticks_to_leave_bed = 6
 pub const ticks_to_get_ashore = 10
 
-pub type Action = wait | walk(Direction) | leave_bed
+pub type Action = wait | walk(Direction) | leave_bed | use_talent
 
 // The latest thing that's worth telling the player.
 pub type News =
@@ -23,8 +25,10 @@ pub type News =
   | sea_in_the_way
   | bed_already_here
   | ground_wont_last
+  | talent_already_used
+  | basked
 
-// `busy_for` is how many more ticks the herd has to stand still.
+// `busy_for` is how many more ticks the herd has to stand still. `talent` is this period's.
 pub type Game {
   pub readonly earth: Frozen<World>,
   pub readonly tick: Tick = 0,
@@ -32,6 +36,8 @@ pub type Game {
   pub readonly herd: Herd,
   pub readonly record: Record,
   pub readonly busy_for: Size = 0,
+  pub readonly talent: Talent = :unused,
+  pub readonly talents_used: Size = 0,
   pub readonly news: News = :period_began(:permian),
 }
   // Nothing that the player or the ages do changes a bed's plate, spot or period.
@@ -99,6 +105,7 @@ pub fn Game.act(edit self, action: Action) {
     :wait => @pass_tick()
     :walk(direction) => @walk(direction)
     :leave_bed => @leave_bed()
+    :use_talent => @use_talent()
   }
 }
 
@@ -126,11 +133,17 @@ fn Game.walk(edit self, direction: Direction) {
   @herd.walk_to(tile)
 
   // A refusal is out of date once the herd has moved on.
-  if @news is :sea_in_the_way | :bed_already_here | :ground_wont_last {
-    @news = :period_began(@period())
-  }
+  if is_refusal(@news) { @news = :period_began(@period()) }
 
-  @pass_tick()
+  match @talent {
+    :free_steps(1) => @talent = :used
+    :free_steps(left) => @talent = :free_steps(left - 1)
+    else => @pass_tick()
+  }
+}
+
+fn is_refusal(news: News) -> Bool {
+  news is :sea_in_the_way | :bed_already_here | :ground_wont_last | :talent_already_used
 }
 
 fn Game.leave_bed(edit self) {
@@ -158,6 +171,7 @@ fn Game.pass_tick(edit self) {
 
   @tick += 1
   if @busy_for > 0 { @busy_for -= 1 }
+  if @period() != periods.period_at(@tick - 1) { @talent = :unused }
   if news_at(@earth.value, @tick) is some(news) { @news = news }
 
   after = @earth.terrain(@tick)

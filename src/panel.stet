@@ -36,6 +36,8 @@ pub fn draw(current: Game) -> Frame {
   )
   left = "{years_until(current, periods.end_of(period))} My"
   frame.put(0, 6, period.title.pad_end(width - left.size) + left, palette.ink())
+  talent_color = if current.talent is :used { palette.ash } else { palette.period(period) }
+  frame.put(0, 7, talent_text(current), palette.ink(talent_color))
 
   findings = current.survey()
   frame.put(0, ledger_row - 1, "rift  beds   bridge", palette.ink(palette.ash))
@@ -57,6 +59,14 @@ pub fn draw(current: Game) -> Frame {
   }
 
   frame
+}
+
+fn talent_text(current: Game) -> Text {
+  match current.talent {
+    :unused => "t {current.period().talent}"
+    :free_steps(left) => "free steps: {left}"
+    :used => "talent used"
+  }
 }
 
 // In millions, rounded up, so that 0 means that the time has come.

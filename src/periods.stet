@@ -3,12 +3,12 @@
 pub const ticks_per_million_years = 2
 
 // `began` is in millions of years ago. `mark` stands for the herd's shape, and for its fossils.
-pub table Period | title: Str   | began: Int | creature: Str | mark: Str {
-  permian        | "Permian"    | 299        | "Sailback"    | "▲"
-  triassic       | "Triassic"   | 252        | "Tusker"      | "▼"
-  jurassic       | "Jurassic"   | 201        | "Longneck"    | "Γ"
-  cretaceous     | "Cretaceous" | 145        | "Hornface"    | "Ψ"
-  paleogene      | "Paleogene"  | 66         | "Domeshell"   | "●"
+pub table Period | title: Str   | began: Int | creature: Str | mark: Str | talent: Str {
+  permian        | "Permian"    | 299        | "Sailback"    | "▲"       | "bask"
+  triassic       | "Triassic"   | 252        | "Tusker"      | "▼"       | "dig"
+  jurassic       | "Jurassic"   | 201        | "Longneck"    | "Γ"       | "wade"
+  cretaceous     | "Cretaceous" | 145        | "Hornface"    | "Ψ"       | "go home"
+  paleogene      | "Paleogene"  | 66         | "Domeshell"   | "●"       | "float"
 }
 
 // The Paleogene ended 23 million years ago.

@@ -75,6 +75,7 @@ fn play(edit state: App) {
   }
 
   if is_pressed(:char(' ')) { state.act(:leave_bed) }
+  if is_pressed(:char('t')) { state.act(:use_talent) }
   if is_pressed(:char('.')) { state.act(:wait) }
   if is_pressed(:char('?')) { state.stage = :reading }
   if is_any_pressed([:char('p'), :char('q'), :escape]) { state.stage = :paused }
@@ -113,6 +114,7 @@ fn draw(state: App) -> Frame {
       draw_keys(edit frame, [
         ("arrows", "walk"),
         ("space", "leave a bed"),
+        ("t", "talent"),
         (".", "wait"),
         ("?", "help"),
         ("p", "pause or quit"),
@@ -192,5 +194,7 @@ fn news_text(current: Game) -> Text {
     :sea_in_the_way => "Stout reptiles don't swim."
     :bed_already_here => "There's a bed here already. Move along the coast."
     :ground_wont_last => "This ground won't last. Leave your beds on a continent."
+    :talent_already_used => "The {current.period().creature}s have used their talent already."
+    :basked => "The herd basks in the sun, and gains ten steps that take no time."
   }
 }

@@ -187,6 +187,7 @@ test "after the score, n starts a random world" {
 table key_for(action: game.Action) -> Str {
   :wait         => "."
   :leave_bed    => " "
+  :use_talent   => "t"
   :walk(:north) => "w"
   :walk(:east)  => "d"
   :walk(:south) => "s"
@@ -232,10 +233,14 @@ test "one stray q doesn't throw a game away" {
   expect player.session.has_quit()
 }
 
+fn panel_line(screen: Str, row: Int) -> Text {
+  line = screen.lines()[1 + row]
+  line.pad_end(screen_columns).char_list()[panel_column..].map(cell => "{cell}").join("")
+}
+
 // The line of either ledger for the rift with this letter.
 fn ledger_line(screen: Str, rift: Char) -> Text {
-  line = screen.lines()[1 + panel.ledger_row + Int(rift) - Int('A')]
-  line.pad_end(screen_columns).char_list()[panel_column..].map(cell => "{cell}").join("")
+  panel_line(screen, panel.ledger_row + Int(rift) - Int('A'))
 }
 
 test "capitals walk, and pause, as small letters do" {
@@ -306,7 +311,7 @@ test "the geologist comes by itself when time runs out" {
 test "any keys at any size lead to a score" {
   seed = each(0..6)
   var player = Player.new(seed), rng = random.new(seed)
-  keys = "wwwaaasssddd    .p?\rx".char_list()
+  keys = "wwwaaasssddd    t.p?\rx".char_list()
   while player.state.stage is not :over(_) {
     if rng.below(100) == 0 {
       player.session.resize((rng.below(200), rng.below(60)))
@@ -323,4 +328,53 @@ test "any keys at any size lead to a score" {
   }
 
   expect player.press("\r").contains("{player.state.game.survey().score()} of 20 coasts rejoined")
+}
+
+fn wait(ticks: Size) -> Text { ".".repeat(ticks) }
+
+// The age, and the line under the period's name.
+fn age_and_talent(screen: Str) -> Text {
+  age = panel_line(screen, -1).cut(' ').0
+  "{age}, {panel_line(screen, 7).trim()}"
+}
+
+test "Sailbacks bask for ten free steps, just once" {
+  var player = Player.new(seed: 14)
+  expect age_and_talent(player.look()) == "299, t bask"
+  expect player.press("t").contains("The herd basks")
+  expect age_and_talent(player.press("ddd")) == "299, free steps: 7"
+  expect age_and_talent(player.press("ddaaaaa")) == "299, talent used"
+  expect player.press("t").contains("The Sailbacks have used their talent already.")
+  expect age_and_talent(player.press("da")) == "298, talent used"
+  expect not player.look().contains("already")
+}
+
+test "free steps are lost when the Permian ends" {
+  var player = Player.new(seed: 14)
+  expect age_and_talent(player.press("T{wait(93)}")) == "253, free steps: 10"
+  expect age_and_talent(player.press(".da")) == "251, t dig"
+}
+
+test "free steps don't hold back the clock, however often they come" {
+  var player = Player.new(seed: 14)
+  for key in "tdadadadad".chars {
+    _ = player.press("{key}")
+    player.idle(300ms)
+  }
+
+  expect age_and_talent(player.look()) == "296, free steps: 1"
+}
+
+test "the row of keys names t, and still fits" {
+  var player = Player.new()
+  expect player.look().lines()[keys_row].trim()
+    == "arrows walk  space leave a bed  t talent  . wait  ? help  p pause or quit"
+}
+
+test "t does nothing in the help, in a pause or at the end" {
+  var player = Player.new()
+  _ = player.press(each("?", "p", "pg", "pg\r"))
+  before = copy player.state
+  _ = player.press("t")
+  expect player.state == before
 }
