@@ -27,6 +27,7 @@ pub type News =
   | ground_wont_last
   | talent_already_used
   | basked
+  | dug(beds: Size)
 
 // `busy_for` is how many more ticks the herd has to stand still. `talent` is this period's.
 pub type Game {
@@ -84,7 +85,13 @@ pub fn Game.coast_underfoot(self) -> Size? {
 
 // A busy herd finishes what it's doing first, so an early key is neither lost nor a shortcut.
 pub fn Game.act(edit self, action: Action) {
-  claim @record.beds.size <= (old @record.beds).size + if action is :leave_bed { 1 } else { 0 }
+  claim @record.beds.size
+    <= (old @record.beds).size + match action {
+      :leave_bed => 1
+      :use_talent if @period() is :triassic => 1 + @herd.followers.size
+      else => 0
+    }
+
   claim if @record.beds.get((old @record.beds).size) is some(bed) {
     @is_underfoot(bed) and bed.period == periods.period_at(@tick)
   }
@@ -104,7 +111,7 @@ pub fn Game.act(edit self, action: Action) {
   match action {
     :wait => @pass_tick()
     :walk(direction) => @walk(direction)
-    :leave_bed => @leave_bed()
+    :leave_bed => _ = @leave_bed()
     :use_talent => @use_talent()
   }
 }
@@ -146,18 +153,21 @@ fn is_refusal(news: News) -> Bool {
   news is :sea_in_the_way | :bed_already_here | :ground_wont_last | :talent_already_used
 }
 
-fn Game.leave_bed(edit self) {
+// Returns false if the bed is refused.
+fn Game.leave_bed(edit self) -> Bool {
   some(:plate(plate, spot)) = @terrain.get(@herd.leader) else {
     @news = :ground_wont_last
-    return
+    return false
   }
 
-  if @record.add(Bed { plate, spot, period: @period() }) {
-    @busy_for = ticks_to_leave_bed
-    @news = :bed_left(@coast_underfoot())
-  } else {
+  if not @record.add(Bed { plate, spot, period: @period() }) {
     @news = :bed_already_here
+    return false
   }
+
+  @busy_for = ticks_to_leave_bed
+  @news = :bed_left(@coast_underfoot())
+  true
 }
 
 fn Game.pass_tick(edit self) {

@@ -14,7 +14,8 @@ fn Game.use_talent(edit self) {
 
   match @period() {
     :permian => @spend_talent(:basked, left: :free_steps(steps_from_basking))
-    :triassic | :jurassic | :cretaceous | :paleogene => {}
+    :triassic => @dig()
+    :jurassic | :cretaceous | :paleogene => {}
   }
 }
 
@@ -22,4 +23,16 @@ fn Game.spend_talent(edit self, news: News, left: Talent = :used) {
   @talent = left
   @talents_used += 1
   @news = news
+}
+
+fn Game.dig(edit self) {
+  beds_before = @record.beds.size
+  if not @leave_bed() { return }
+  for tile in @herd.followers {
+    if @terrain.get(tile) is some(:plate(plate, spot)) {
+      _ = @record.add(Bed { plate, spot, period: @period() })
+    }
+  }
+
+  @spend_talent(:dug(@record.beds.size - beds_before))
 }

@@ -196,5 +196,6 @@ fn news_text(current: Game) -> Text {
     :ground_wont_last => "This ground won't last. Leave your beds on a continent."
     :talent_already_used => "The {current.period().creature}s have used their talent already."
     :basked => "The herd basks in the sun, and gains ten steps that take no time."
+    :dug(beds) => "The herd digs with its tusks, and leaves {beds.with_noun("bed", "beds")}."
   }
 }

@@ -378,3 +378,32 @@ test "t does nothing in the help, in a pause or at the end" {
   _ = player.press("t")
   expect player.state == before
 }
+
+fn Player.beds_inland(self) -> Text {
+  current = @state.game
+  inland = current.record.beds.filter(bed => current.earth.map.coast_at(bed.spot) is none)
+  inland.map(bed => bed.period.mark).join("")
+}
+
+test "Tuskers dig four beds for one bed's rest" {
+  var player = Player.new(seed: 14)
+  shown = player.press("{wait(94)}wwaat")
+  expect ledger_line(shown, 'G').contains("     │▼▼▼  ") and player.beds_inland() == "▼"
+  expect shown.contains("leaves 4 beds.")
+  expect player.press(" ").contains("There's a bed here already.")
+  expect age_and_talent(player.look()) == "247, talent used"
+}
+
+test "nobody digs while the leader is on a bridge" {
+  var player = Player.new(seed: 14)
+  expect player.press("{wait(94)}wwaaaat").contains("This ground won't last.")
+  expect age_and_talent(player.look()) == "249, t dig" and player.state.game.record.beds.is_empty()
+}
+
+test "a herd whose rest runs on into the Triassic gets the Tuskers' talent" {
+  var player = Player.new(seed: 14)
+  expect player.press("ww{wait(88)} t").contains("There's a bed here already.")
+  expect age_and_talent(player.look()) == "251, t dig"
+  expect ledger_line(player.press("at"), 'G').contains("     │▲▼   ")
+  expect player.beds_inland() == "▼▼"
+}
