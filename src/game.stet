@@ -28,6 +28,9 @@ pub type News =
   | talent_already_used
   | basked
   | dug(beds: Size)
+  | ready_to_wade
+  | waded
+  | too_far_to_wade
 
 // `busy_for` is how many more ticks the herd has to stand still. `talent` is this period's.
 pub type Game {
@@ -133,6 +136,7 @@ fn Game.walk(edit self, direction: Direction) {
 
   tile = @herd.leader.plus(direction.shift)
   if @terrain.get(tile) is none {
+    if @talent is :ready_to_wade { return @wade(direction) }
     @news = :sea_in_the_way
     return
   }
@@ -149,8 +153,11 @@ fn Game.walk(edit self, direction: Direction) {
   }
 }
 
-fn is_refusal(news: News) -> Bool {
-  news is :sea_in_the_way | :bed_already_here | :ground_wont_last | :talent_already_used
+table is_refusal(news: News) -> Bool {
+  :sea_in_the_way or :too_far_to_wade    => true
+  :bed_already_here or :ground_wont_last => true
+  :talent_already_used                   => true
+  else                                   => false
 }
 
 // Returns false if the bed is refused.

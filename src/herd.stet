@@ -18,6 +18,12 @@ pub fn Herd.walk_to(edit self, tile: Point) {
   @leader = tile
 }
 
+// The followers come too, since there are no tracks for them to follow.
+pub fn Herd.cross_to(edit self, tile: Point) {
+  @walk_to(tile)
+  @followers = List.filled(follower_count, tile)
+}
+
 // Moves the herd with the ground, from the terrain `before` this tick to the terrain `after` it.
 pub fn Herd.ride(edit self, earth: World, tick: Tick, before: Terrain, after: Terrain) {
   claim @is_dry(after)

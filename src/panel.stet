@@ -65,6 +65,7 @@ fn talent_text(current: Game) -> Text {
   match current.talent {
     :unused => "t {current.period().talent}"
     :free_steps(left) => "free steps: {left}"
+    :ready_to_wade => "ready to wade"
     :used => "talent used"
   }
 }

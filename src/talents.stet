@@ -2,9 +2,10 @@
 part of game
 
 const steps_from_basking = 10
+const most_tiles_to_wade = 6
 
 // What's left of a period's talent.
-pub type Talent = unused | free_steps(Size) | used
+pub type Talent = unused | free_steps(Size) | ready_to_wade | used
 
 fn Game.use_talent(edit self) {
   if @talent is not :unused {
@@ -15,7 +16,8 @@ fn Game.use_talent(edit self) {
   match @period() {
     :permian => @spend_talent(:basked, left: :free_steps(steps_from_basking))
     :triassic => @dig()
-    :jurassic | :cretaceous | :paleogene => {}
+    :jurassic => @spend_talent(:ready_to_wade, left: :ready_to_wade)
+    :cretaceous | :paleogene => {}
   }
 }
 
@@ -35,4 +37,27 @@ fn Game.dig(edit self) {
   }
 
   @spend_talent(:dug(@record.beds.size - beds_before))
+}
+
+fn Game.wade(edit self, direction: Direction) {
+  shore = far_shore(@terrain, @herd.leader, direction) else {
+    @news = :too_far_to_wade
+    return
+  }
+
+  @herd.cross_to(shore)
+  @talent = :used
+  @news = :waded
+  @pass_tick()
+}
+
+// The first dry tile straight ahead, if it's near enough to wade to.
+fn far_shore(terrain: Terrain, from: Point, direction: Direction) -> Point? {
+  var tile = from
+  for _ in 0..=most_tiles_to_wade {
+    tile = tile.plus(direction.shift)
+    if terrain.get(tile) is not none { return tile }
+  }
+
+  none
 }

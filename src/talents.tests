@@ -42,3 +42,60 @@ test "a follower on a bridge leaves no bed, and one beyond it leaves a bed on it
   [leader, second, third] = game.record.beds.map(bed => bed.plate) else panic("there aren't three")
   expect leader != second and second == third
 }
+
+test "from every shore, a wade is one step to the first dry tile, over at most six of sea" {
+  var widths = Set<Int>(), landings = List<world.Ground>()
+  for (seed, tick) in [(14, 196), (1, 250), (2, 306)] {
+    var ready = game_at(tick, seed)
+    ready.act(:use_talent)
+    dry = grid.all_points().filter(tile => ready.terrain.get(tile) is not none)
+    for from in dry {
+      for way in Direction.all.filter(way => not dry.has(from.plus(way.shift))) {
+        var game = copy ready
+        game.herd = Herd.new(from)
+        game.act(:walk(way))
+
+        ahead = List.filled_by(grid.columns, sea => {
+          Point { x: from.x + (sea + 1) * way.shift.x, y: from.y + (sea + 1) * way.shift.y }
+        })
+
+        width = ahead.find_where(tile => ready.terrain.get(tile) is not none) else grid.columns
+        _ = widths.add(width)
+        if width > 6 {
+          expect game.herd == Herd.new(from) and game.tick == tick
+          expect game.talent == :ready_to_wade and game.news == :too_far_to_wade
+          continue
+        }
+
+        // The herd fares just as one that had stood on the far shore for that tick.
+        var waiting = copy ready
+        waiting.herd = Herd { ..Herd.new(ahead[width]), faces_west: way is :west }
+        waiting.act(:wait)
+        expect game.herd == waiting.herd and game.busy_for == waiting.busy_for
+        expect game.tick == tick + 1 and game.talent == :used and game.talents_used == 1
+        if ready.terrain.get(ahead[width]) is some(ground) { landings.push(ground) }
+      }
+    }
+  }
+
+  expect [1, 6, 7].all(width => widths.has(width))
+  expect landings.any(ground => ground is :bridge(_))
+    and landings.any(ground => ground is :island(_))
+}
+
+test "a wade works until the Jurassic's last tick, and leaves the next talent unused" {
+  var game = game_at(196)
+  game.act(:use_talent)
+  tick = each(307, 308)
+  game.wait_until(tick)
+  shore = grid.all_points().first_where(tile => {
+    game.terrain.get(tile) is not none
+      and far_shore(game.terrain, tile, :east) is some(far)
+      and far.x > tile.x + 1
+  })
+
+  game.herd = Herd.new(shore else panic("there's nowhere to wade"))
+  game.act(:walk(:east))
+  expect game.tick == 308 and game.talent == :unused
+  expect (game.news == :sea_in_the_way) == (tick == 308)
+}

@@ -197,5 +197,9 @@ fn news_text(current: Game) -> Text {
     :talent_already_used => "The {current.period().creature}s have used their talent already."
     :basked => "The herd basks in the sun, and gains ten steps that take no time."
     :dug(beds) => "The herd digs with its tusks, and leaves {beds.with_noun("bed", "beds")}."
+    :ready_to_wade =>
+      "The herd is ready to wade. Step into the sea, to cross up to six tiles of it."
+    :waded => "The herd wades across, with its heads above the waves."
+    :too_far_to_wade => "That's too far to wade: more than six tiles of sea lie ahead."
   }
 }

@@ -407,3 +407,19 @@ test "a herd whose rest runs on into the Triassic gets the Tuskers' talent" {
   expect ledger_line(player.press("at"), 'G').contains("     │▲▼   ")
   expect player.beds_inland() == "▼▼"
 }
+
+test "Longnecks can't wade ten tiles, but can then wade five, just once" {
+  var player = Player.new(seed: 14)
+  expect player.press("sdd{wait(193)}t").contains("The herd is ready to wade.")
+  refused = player.press("d")
+  expect refused.contains("too far to wade") and ledger_line(refused, 'E').starts_with("E▸")
+  expect age_and_talent(refused) == "201, ready to wade"
+  expect not player.press("s").contains("too far to wade")
+
+  shore = player.state.game.herd.leader
+  crossed = player.press("d")
+  expect crossed.contains("wades across") and ledger_line(crossed, 'I').starts_with("I▸")
+  expect age_and_talent(crossed) == "200, talent used"
+  expect player.press("a").contains("Stout reptiles don't swim.")
+  expect player.state.game.herd.leader == grid.Point { ..shore, x: shore.x + 6 }
+}
