@@ -31,6 +31,9 @@ pub type News =
   | ready_to_wade
   | waded
   | too_far_to_wade
+  | went_home
+  | no_home
+  | already_home
 
 // `busy_for` is how many more ticks the herd has to stand still. `talent` is this period's.
 pub type Game {
@@ -156,6 +159,7 @@ fn Game.walk(edit self, direction: Direction) {
 table is_refusal(news: News) -> Bool {
   :sea_in_the_way or :too_far_to_wade    => true
   :bed_already_here or :ground_wont_last => true
+  :no_home or :already_home              => true
   :talent_already_used                   => true
   else                                   => false
 }

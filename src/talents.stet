@@ -3,6 +3,7 @@ part of game
 
 const steps_from_basking = 10
 const most_tiles_to_wade = 6
+const ticks_after_journey = 10
 
 // What's left of a period's talent.
 pub type Talent = unused | free_steps(Size) | ready_to_wade | used
@@ -17,7 +18,8 @@ fn Game.use_talent(edit self) {
     :permian => @spend_talent(:basked, left: :free_steps(steps_from_basking))
     :triassic => @dig()
     :jurassic => @spend_talent(:ready_to_wade, left: :ready_to_wade)
-    :cretaceous | :paleogene => {}
+    :cretaceous => @go_home()
+    :paleogene => {}
   }
 }
 
@@ -60,4 +62,20 @@ fn far_shore(terrain: Terrain, from: Point, direction: Direction) -> Point? {
   }
 
   none
+}
+
+fn Game.go_home(edit self) {
+  first = @record.beds.first() else {
+    @news = :no_home
+    return
+  }
+
+  home = @earth.motion.locate(first.plate, first.spot, @tick)
+  if home == @herd.leader { @news = :already_home } else { @journey_to(home, :went_home) }
+}
+
+fn Game.journey_to(edit self, tile: Point, news: News) {
+  @herd.cross_to(tile)
+  @busy_for = ticks_after_journey
+  @spend_talent(news)
 }

@@ -99,3 +99,32 @@ test "a wade works until the Jurassic's last tick, and leaves the next talent un
   expect game.tick == 308 and game.talent == :unused
   expect (game.news == :sea_in_the_way) == (tick == 308)
 }
+
+test "home is the first bed, wherever it has drifted, even for a herd that's on a later one" {
+  var game = game_at(0)
+  plate = each(0..6)
+  game.put_herd_on(ground => ground is :plate(number, _) and number == plate)
+  spot = game.herd.leader
+  game.act(:leave_bed)
+  game.wait_until(459)
+  game.put_herd_on(ground => ground is :plate(number, _) and number != plate)
+  game.act(:leave_bed)
+  game.act(:use_talent)
+  expect game.tick == 465 and game.terrain.get(game.herd.leader) == some(:plate(plate, spot))
+  expect game.herd.followers == List.filled(3, game.herd.leader)
+
+  // The end of the Cretaceous doesn't cut the rest short.
+  game.act(:leave_bed)
+  expect game.tick == 475 and game.talent == :unused and game.news == :bed_already_here
+}
+
+test "Hornfaces can go home from a bridge or an island" {
+  var game = game_at(0)
+  game.act(:leave_bed)
+  game.wait_until(308)
+  is_afloat = each(false, true)
+  game.put_herd_on(ground => if is_afloat { ground is :island(_) } else { ground is :bridge(_) })
+  game.act(:use_talent)
+  game.act(:leave_bed)
+  expect game.tick == 318 and game.news == :bed_already_here
+}

@@ -201,5 +201,8 @@ fn news_text(current: Game) -> Text {
       "The herd is ready to wade. Step into the sea, to cross up to six tiles of it."
     :waded => "The herd wades across, with its heads above the waves."
     :too_far_to_wade => "That's too far to wade: more than six tiles of sea lie ahead."
+    :went_home => "The herd goes home to its first bed, and rests for five million years."
+    :no_home => "The herd has no home to go to. Leave a bed first."
+    :already_home => "The herd is home already: this is its first bed."
   }
 }

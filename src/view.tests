@@ -423,3 +423,22 @@ test "Longnecks can't wade ten tiles, but can then wade five, just once" {
   expect player.press("a").contains("Stout reptiles don't swim.")
   expect player.state.game.herd.leader == grid.Point { ..shore, x: shore.x + 6 }
 }
+
+test "Hornfaces go home to the first bed, and rest for five million years" {
+  var player = Player.new(seed: 14)
+  shown = player.press("dddd aaaa{wait(294)}t")
+  expect shown.contains("The herd goes home") and shown.contains("Ψz")
+  expect ledger_line(shown, 'I').starts_with("I▸     │▲    ")
+  expect player.press(" ").contains("There's a bed here already.")
+  expect age_and_talent(player.look()) == "140, talent used"
+}
+
+test "Hornfaces stay where they are if they have no home, or are on it" {
+  (keys, reason) = each((wait(308), "no home to go to"), (" {wait(308)}", "is home already"))
+  var player = Player.new(seed: 14)
+  _ = player.press(keys)
+  before = copy player.state.game.herd
+  expect player.press("t").contains(reason) and player.state.game.herd == before
+  expect age_and_talent(player.look()) == "145, t go home"
+  expect not player.press("d").contains(reason)
+}
