@@ -4,6 +4,7 @@ part talents
 import ./fossils { Bed, Record }
 import ./grid { Direction, Point }
 import ./herd { Herd }
+import ./pangaea
 import ./periods { Period, Tick, last_tick }
 import ./survey { Survey }
 import ./world { Terrain, World }
@@ -34,6 +35,8 @@ pub type News =
   | went_home
   | no_home
   | already_home
+  | floated(rift: Size)
+  | not_on_coast
 
 // `busy_for` is how many more ticks the herd has to stand still. `talent` is this period's.
 pub type Game {
@@ -85,8 +88,10 @@ pub fn Game.survey(self) -> Survey {
 }
 
 // The coast that the leader is standing on.
-pub fn Game.coast_underfoot(self) -> Size? {
-  if @terrain.get(@herd.leader) is some(:plate(_, spot)) { @earth.map.coast_at(spot) } else { none }
+pub fn Game.coast_underfoot(self) -> Size? { @coast_on(@herd.leader) }
+
+fn Game.coast_on(self, tile: Point) -> Size? {
+  if @terrain.get(tile) is some(:plate(_, spot)) { @earth.map.coast_at(spot) } else { none }
 }
 
 // A busy herd finishes what it's doing first, so an early key is neither lost nor a shortcut.
@@ -160,6 +165,7 @@ table is_refusal(news: News) -> Bool {
   :sea_in_the_way or :too_far_to_wade    => true
   :bed_already_here or :ground_wont_last => true
   :no_home or :already_home              => true
+  :not_on_coast                          => true
   :talent_already_used                   => true
   else                                   => false
 }

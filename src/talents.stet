@@ -19,7 +19,7 @@ fn Game.use_talent(edit self) {
     :triassic => @dig()
     :jurassic => @spend_talent(:ready_to_wade, left: :ready_to_wade)
     :cretaceous => @go_home()
-    :paleogene => {}
+    :paleogene => @float()
   }
 }
 
@@ -72,6 +72,21 @@ fn Game.go_home(edit self) {
 
   home = @earth.motion.locate(first.plate, first.spot, @tick)
   if home == @herd.leader { @news = :already_home } else { @journey_to(home, :went_home) }
+}
+
+fn Game.float(edit self) {
+  coast = @coast_underfoot() else {
+    @news = :not_on_coast
+    return
+  }
+
+  across = grid.all_points().filter(tile => @coast_on(tile) == pangaea.coast_across(coast))
+  @journey_to(nearest(across, @herd.leader), :floated(coast / 2))
+}
+
+// A tie goes to the northernmost, and then the westernmost.
+fn nearest(tiles: [Point], from: Point) -> Point {
+  tiles.min_by(tile => (tile.steps_to(from), tile.y, tile.x)) else panic("there are no tiles")
 }
 
 fn Game.journey_to(edit self, tile: Point, news: News) {

@@ -128,3 +128,46 @@ test "Hornfaces can go home from a bridge or an island" {
   game.act(:leave_bed)
   expect game.tick == 318 and game.news == :bed_already_here
 }
+
+test "a float ends on the nearest tile across, the northernmost and then westernmost of a tie" {
+  var ties = 0
+  for (seed, tick) in [(14, 466), (1, 500), (2, 530), (3, 551)] {
+    start = game_at(tick, seed)
+    coasts = start.earth.map.rifts.flat_map(rift => rift.coasts).map(coast => {
+      coast.spots.map(spot => spot.plus(start.earth.motion.shift(coast.plate, tick)))
+    })
+
+    for from in grid.all_points().filter(tile => start.terrain.get(tile) is not none) {
+      var game = copy start
+      game.herd = Herd.new(from)
+      game.act(:use_talent)
+      expect game.tick == tick
+
+      number = coasts.find_where(tiles => tiles.has(from)) else {
+        expect game.herd == Herd.new(from) and game.busy_for == 0
+        expect game.talent == :unused and game.talents_used == 0
+        continue
+      }
+
+      landed = game.herd.leader
+      expect coasts[number ^ 1].has(landed) and game.herd.followers == [landed, landed, landed]
+      expect game.busy_for == 10 and game.talent == :used and game.talents_used == 1
+      for other in coasts[number ^ 1].filter(tile => tile != landed) {
+        if other.steps_to(from) > landed.steps_to(from) { continue }
+        expect other.steps_to(from) == landed.steps_to(from)
+        expect other.y > landed.y or (other.y == landed.y and other.x > landed.x)
+        ties += 1
+      }
+    }
+  }
+
+  expect ties > 0
+}
+
+// No world below 80 was found to have a tie within one row, so these tiles are made up.
+test "of equally near tiles, north comes before west, and west before east" {
+  (northwest, northeast) = (Point { x: -1, y: -1 }, Point { x: 1, y: -1 })
+  var tiles: List<Point> = [Point { x: 0, y: -3 }, northeast, northwest, Point { x: -2, y: 0 }]
+  if each(false, true) { tiles.reverse() }
+  expect nearest(tiles, grid.no_shift) == northwest
+}

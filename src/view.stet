@@ -204,5 +204,8 @@ fn news_text(current: Game) -> Text {
     :went_home => "The herd goes home to its first bed, and rests for five million years."
     :no_home => "The herd has no home to go to. Leave a bed first."
     :already_home => "The herd is home already: this is its first bed."
+    :floated(rift) =>
+      "The herd floats across rift {map_view.rift_letter(rift)}, and rests for five million years."
+    :not_on_coast => "The herd can only float from a coast. Find a lettered tile."
   }
 }

@@ -442,3 +442,24 @@ test "Hornfaces stay where they are if they have no home, or are on it" {
   expect age_and_talent(player.look()) == "145, t go home"
   expect not player.press("d").contains(reason)
 }
+
+test "Domeshells float to the other coast, and can rejoin a rift whose bridge is gone" {
+  var player = Player.new(seed: 14)
+  expect player.press("ww{wait(464)} t").contains("The herd floats across rift G")
+  shown = player.press(" ")
+  expect age_and_talent(shown) == "58, talent used"
+  expect ledger_line(shown, 'G').starts_with("G▸●    │●     ✓")
+
+  current = player.state.game
+  first_coast_of_g = current.earth.map.coast(12).spots
+  expect first_coast_of_g.max_by(spot => spot.x) == current.record.beds[1].spot
+}
+
+test "Domeshells don't float from inland" {
+  var player = Player.new(seed: 14)
+  _ = player.press(wait(466))
+  before = copy player.state.game.herd
+  expect player.press("t").contains("only float from a coast") and player.state.game.herd == before
+  expect age_and_talent(player.look()) == "66, t float"
+  expect not player.press("d").contains("only float")
+}
