@@ -463,3 +463,24 @@ test "Domeshells don't float from inland" {
   expect age_and_talent(player.look()) == "66, t float"
   expect not player.press("d").contains("only float")
 }
+
+test "under the score is the number of talents used, and r and n give them back" {
+  var player = Player.new(seed: 14)
+  shown = player.press("ww{wait(464)} t pg\r")
+  expect panel_line(shown, 6).trim() == "Score 2 of 20"
+  expect panel_line(shown, 7).trim() == "Talents used: 1"
+  expect age_and_talent(player.press(each("r", "n"))) == "299, t bask"
+  expect player.finish("").contains("Talents used: 0")
+}
+
+test "each t that wasn't refused counts, even if its talent was left to run out" {
+  (keys, count) = each(
+    ("{wait(308)}t{wait(158)}t", 0),
+    ("tt{wait(196)}tt", 2),
+    ("tww{wait(94)}tt{wait(96)}tts{wait(111)}tt{wait(148)}tt", 5),
+    ("ww{wait(548)} t", 0),  // Time runs out during the rest.
+  )
+
+  var player = Player.new(seed: 14)
+  expect player.finish(keys).contains("Talents used: {count}")
+}

@@ -31,8 +31,11 @@ fn main() {
   wait_for(terminal, edit screen, "Permian")
   terminal.add(" ".bytes)
   wait_for(terminal, edit screen, "leaves a bed")
+  terminal.add("t".bytes)
+  wait_for(terminal, edit screen, "free steps: 10")
   terminal.add("pg\r".bytes)
   wait_for(terminal, edit screen, "0 of 20 coasts rejoined")
+  wait_for(terminal, edit screen, "Talents used: 1")
   terminal.add("q".bytes)
 
   // Read to the end, since it can't end while the terminal's buffer is full.
