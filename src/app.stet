@@ -5,12 +5,14 @@ import ./game { Action, Game }
 // Random worlds have short numbers, which are easy to pass on.
 const random_worlds = 100_000
 
+pub type HelpPage = basics | talents
+
 // The clock runs only while playing.
-pub type Stage = reading | playing | paused | over(Ending)
+pub type Stage = reading(HelpPage) | playing | paused | over(Ending)
 
 pub data App { seed: Int, game: Game, stage: Stage }
 
-pub fn App.new(seed: Int, stage: Stage = :reading) -> App {
+pub fn App.new(seed: Int, stage: Stage = :reading(:basics)) -> App {
   App { seed, game: Game.new(seed), stage }
 }
 

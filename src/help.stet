@@ -1,5 +1,6 @@
-// The title page, which says how to play.
+// The two pages that say how to play. The first is the title page too.
 import extra/tui { Frame, Style }
+import ./app { HelpPage }
 import ./map_view
 import ./palette
 import ./panel
@@ -23,9 +24,39 @@ const lessons: List<Lesson> = [
   Lesson { first: [:permian], second: [:triassic], verdict: :rejoined, moral: "Another period" },
 ]
 
-pub fn draw(edit frame: Frame, seed: Int) {
+table talent_lines(period: Period) -> [Str; 2] {
+  :permian    => ["Their next ten steps take no time.", "The clock still runs by itself."]
+  :triassic   => [
+    "They leave a bed under the leader, and one under each",
+    "follower on a continent's free tile, for one rest.",
+  ]
+  :jurassic   => [
+    "Their next step into the sea goes straight on to dry",
+    "ground, if at most six tiles of sea lie between.",
+  ]
+  :cretaceous => [
+    "They go at once to your first bed, wherever it has",
+    "drifted, and rest for five million years.",
+  ]
+  :paleogene  => [
+    "From a coast, they go to the nearest tile of that",
+    "rift's other coast, and rest for five million years.",
+  ]
+}
+
+pub fn draw(edit frame: Frame, seed: Int, page: HelpPage) {
   frame.put(margin, 0, "L E A V E   A   G O O D   F O S S I L", palette.ink(bold: true))
   frame.put(margin + 57, 0, "World {seed}".pad_start(18), palette.ink(palette.ash))
+  match page {
+    :basics => draw_basics(edit frame)
+    :talents => {
+      draw_talents(edit frame)
+      draw_crowded_coast(edit frame)
+    }
+  }
+}
+
+fn draw_basics(edit frame: Frame) {
   for at, period in Period.all.first_items(4) {
     frame.put_frame(
       margin + at * (portraits.columns + 1),
@@ -83,6 +114,33 @@ pub fn draw(edit frame: Frame, seed: Int) {
     "beds of each period it has, and never guesses, so make each rift different:",
   )
   for at, lesson in lessons { draw_lesson(edit frame, margin + 4 + 24 * at, 19, lesson) }
+}
+
+fn draw_talents(edit frame: Frame) {
+  write(edit frame, 2, "Press t to use your shape's talent, once in each period. What's left of it")
+  write(edit frame, 3, "is lost when the period ends. A talent that's refused isn't used up.")
+  for at, period in Period.all {
+    row = 5 + 2 * at
+    name = "{period.mark} {period.creature}s {period.talent}"
+    frame.put(margin, row, name, palette.ink(palette.period(period), bold: true))
+    for below, line in talent_lines(period) {
+      frame.put(margin + 22, row + below, line, palette.ink(palette.sand))
+    }
+  }
+}
+
+fn draw_crowded_coast(edit frame: Frame) {
+  write(
+    edit frame,
+    16,
+    "The ledger marks each bed of a coast. With more than five, its five columns",
+  )
+  write(edit frame, 17, "count the five periods instead, oldest first and each in its own color:")
+  write(edit frame, 18, "· for none, a digit for one to nine, and + for ten or more.")
+
+  frame.put(margin + 4, 20, "A ", palette.ink())
+  panel.draw_beds(edit frame, List.filled(4, Period.permian) + List.filled(2, Period.jurassic), 0)
+  frame.append("  Four Permian beds, and two Jurassic ones.", palette.ink(palette.sand))
 }
 
 fn write(edit frame: Frame, row: Int, text: Str) { frame.put(margin, row, text, palette.ink()) }

@@ -17,3 +17,11 @@ test "the geologist does what each lesson says" {
 
   expect geologist.join_coasts([first, first, second, second]) == expected
 }
+
+test "each page fits in 80 columns, above the row of keys" {
+  var frame = Frame.new((120, 40))
+  draw(edit frame, 4294967295, each(HelpPage.all))
+  for row, line in frame.text().lines() {
+    expect line.trim_end().char_count() <= if row < 23 { 80 } else { 0 }
+  }
+}

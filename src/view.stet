@@ -1,7 +1,7 @@
 // What the screen shows, and what each key does.
 import extra/term_ui as ui
 import extra/tui { Frame }
-import ./app { App }
+import ./app { App, HelpPage }
 import ./ending { Ending }
 import ./ending_view
 import ./game { Game }
@@ -45,9 +45,7 @@ pub fn show(edit state: App) {
     }
 
     match state.stage {
-      :reading => if is_any_pressed([:enter, :char(' '), :char('?'), :escape]) {
-        state.stage = :playing
-      }
+      :reading(page) => read_help(edit state, page)
       :playing => play(edit state)
       :paused => pause(edit state)
       :over(_) => watch(edit state)
@@ -69,6 +67,14 @@ fn is_pressed(key: tui.Key) -> Bool {
 
 fn is_any_pressed(keys: [tui.Key]) -> Bool { keys.any(key => is_pressed(key)) }
 
+fn read_help(edit state: App, page: HelpPage) {
+  if is_pressed(:tab) {
+    state.stage = :reading(if page is :basics { :talents } else { :basics })
+  }
+
+  if is_any_pressed([:enter, :char(' '), :char('?'), :escape]) { state.stage = :playing }
+}
+
 fn play(edit state: App) {
   for direction in Direction.all {
     if is_any_pressed(keys_for(direction)) { state.act(:walk(direction)) }
@@ -77,7 +83,7 @@ fn play(edit state: App) {
   if is_pressed(:char(' ')) { state.act(:leave_bed) }
   if is_pressed(:char('t')) { state.act(:use_talent) }
   if is_pressed(:char('.')) { state.act(:wait) }
-  if is_pressed(:char('?')) { state.stage = :reading }
+  if is_pressed(:char('?')) { state.stage = :reading(:basics) }
   if is_any_pressed([:char('p'), :char('q'), :escape]) { state.stage = :paused }
 
   // The timer is named after the tick, so it starts again when a step has used that tick up.
@@ -87,7 +93,7 @@ fn play(edit state: App) {
 
 fn pause(edit state: App) {
   if is_any_pressed([:char('p'), :enter, :char(' '), :escape]) { state.stage = :playing }
-  if is_pressed(:char('?')) { state.stage = :reading }
+  if is_pressed(:char('?')) { state.stage = :reading(:basics) }
   if is_pressed(:char('g')) { state.end_early() }
 }
 
@@ -105,9 +111,10 @@ fn watch(edit state: App) {
 fn draw(state: App) -> Frame {
   var frame = palette.blank(screen_columns, screen_rows)
   match state.stage {
-    :reading => {
-      help.draw(edit frame, state.seed)
-      draw_keys(edit frame, [("enter", "play"), ("q", "quit")])
+    :reading(page) => {
+      help.draw(edit frame, state.seed, page)
+      turn = if page is :basics { "next page: talents and crowded coasts" } else { "first page" }
+      draw_keys(edit frame, [("enter", "play"), ("tab", turn), ("q", "quit")])
     }
     :playing => {
       draw_game(edit frame, state.game, news_text(state.game))

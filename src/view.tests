@@ -204,7 +204,8 @@ test "a perfect game can be typed in, and ends with Pangaea" {
 
 test "the clock stands still on the title page, in the help and in a pause" {
   (stage, keys, shown) = each(
-    (app.Stage.reading, "", "F O S S I L"),
+    (app.Stage.reading(:basics), "", "F O S S I L"),
+    (app.Stage.reading(:basics), "\t", "Sailbacks bask"),
     (app.Stage.playing, "?", "F O S S I L"),
     (app.Stage.playing, "p", "Paused"),
   )
@@ -260,9 +261,9 @@ test "P, G and Enter lead to the score, and R starts the world again" {
 }
 
 test "every letter does the same, capital or small, on every screen" {
-  // The game, the help, a pause, the geologist at work and the score.
+  // The game, both pages of the help, a pause, the geologist at work and the score.
   var start = Player.new(seed: 100_000)
-  _ = start.press("d " + each("", "?", "p", "pg", "pg\r"))
+  _ = start.press("d " + each("", "?", "?\t", "p", "pg", "pg\r"))
   for size in [(80, 24), (60, 20)] {
     for letter in "abcdefghijklmnopqrstuvwxyz".chars {
       var small = Player { state: start.state, session: ui.Session.new(size) }
@@ -311,7 +312,7 @@ test "the geologist comes by itself when time runs out" {
 test "any keys at any size lead to a score" {
   seed = each(0..6)
   var player = Player.new(seed), rng = random.new(seed)
-  keys = "wwwaaasssddd    t.p?\rx".char_list()
+  keys = "wwwaaasssddd    t.p?\t\rx".char_list()
   while player.state.stage is not :over(_) {
     if rng.below(100) == 0 {
       player.session.resize((rng.below(200), rng.below(60)))
@@ -373,7 +374,7 @@ test "the row of keys names t, and still fits" {
 
 test "t does nothing in the help, in a pause or at the end" {
   var player = Player.new()
-  _ = player.press(each("?", "p", "pg", "pg\r"))
+  _ = player.press(each("?", "?\t", "p", "pg", "pg\r"))
   before = copy player.state
   _ = player.press("t")
   expect player.state == before
@@ -483,4 +484,29 @@ test "each t that wasn't refused counts, even if its talent was left to run out"
 
   var player = Player.new(seed: 14)
   expect player.finish(keys).contains("Talents used: {count}")
+}
+
+test "Tab turns the help's pages, Enter plays from either, and ? opens the first" {
+  var player = Player.new()
+  first = player.press("?")
+  expect first.contains("tab next page: talents and crowded coasts")
+  expect player.press("\t").contains("enter play  tab first page")
+  if each(false, true) { expect player.press("\t") == first }
+  expect player.press("\r").contains("leave a bed")
+  expect player.press("?") == first
+}
+
+test "the help's second page explains the five talents, and a crowded coast" {
+  var player = Player.new()
+  shown = player.press("?\t")
+  for words in [
+    "Sailbacks bask",
+    "Tuskers dig",
+    "Longnecks wade",
+    "Hornfaces go home",
+    "Domeshells float",
+    "4·2··  Four Permian beds, and two Jurassic ones.",
+  ] {
+    expect shown.contains(words)
+  }
 }
