@@ -103,15 +103,13 @@ pub fn Game.act(edit self, action: Action) {
       else => 0
     }
 
-  claim if @record.beds.get((old @record.beds).size) is some(bed) {
-    @is_underfoot(bed) and bed.period == periods.period_at(@tick)
-  }
+  claim @stands_on_beds_from((old @record.beds).size)
 
   // While there's time, a continent refuses a bed only where it has one already.
   claim if action is :leave_bed
       and @tick < last_tick
       and @terrain.get(@herd.leader) is some(:plate(_, _)) {
-    any bed in @record.beds { @is_underfoot(bed) }
+    any bed in @record.beds { @lies_on(bed, @herd.leader) }
   }
 
   if action is not :wait {
@@ -127,10 +125,22 @@ pub fn Game.act(edit self, action: Action) {
   }
 }
 
-spec fn Game.is_underfoot(self, bed: Bed) -> Bool {
-  @terrain.get(@herd.leader) is some(:plate(plate, spot))
-    and plate == bed.plate
-    and spot == bed.spot
+spec fn Game.lies_on(self, bed: Bed, tile: Point) -> Bool {
+  @terrain.get(tile) is some(:plate(plate, spot)) and plate == bed.plate and spot == bed.spot
+}
+
+// Any beds from this one on are of the present period. The first is under the leader, and the rest
+// are under followers.
+spec fn Game.stands_on_beds_from(self, first: Int) -> Bool {
+  every at in first..@record.beds.size {
+    bed = @record.beds[at]
+    bed.period == periods.period_at(@tick)
+      and if at == first {
+        @lies_on(bed, @herd.leader)
+      } else {
+        any tile in @herd.followers { @lies_on(bed, tile) }
+      }
+  }
 }
 
 pub fn Game.wait_to_the_end(edit self) {
@@ -198,7 +208,7 @@ fn Game.pass_tick(edit self) {
 
   @tick += 1
   if @busy_for > 0 { @busy_for -= 1 }
-  if @period() != periods.period_at(@tick - 1) { @talent = :unused }
+  if periods.period_at(@tick) != periods.period_at(@tick - 1) { @talent = :unused }
   if news_at(@earth.value, @tick) is some(news) { @news = news }
 
   after = @earth.terrain(@tick)

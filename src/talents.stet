@@ -9,6 +9,11 @@ const ticks_after_journey = 10
 pub type Talent = unused | free_steps(Size) | ready_to_wade | used
 
 fn Game.use_talent(edit self) {
+  claim @tick == old @tick
+  claim @period() is :triassic or @record.beds == old @record.beds
+  claim @record.beds.size <= (old @record.beds).size + 1 + @herd.followers.size
+  claim @stands_on_beds_from((old @record.beds).size)
+
   if @talent is not :unused {
     @news = :talent_already_used
     return
@@ -30,9 +35,15 @@ fn Game.spend_talent(edit self, news: News, left: Talent = :used) {
 }
 
 fn Game.dig(edit self) {
+  claim @record.beds.size <= (old @record.beds).size + 1 + @herd.followers.size
+  claim @stands_on_beds_from((old @record.beds).size)
+
   beds_before = @record.beds.size
   if not @leave_bed() { return }
-  for tile in @herd.followers {
+  for at, tile in @herd.followers {
+    invariant beds_before < @record.beds.size <= beds_before + 1 + at
+    invariant @stands_on_beds_from(beds_before)
+
     if @terrain.get(tile) is some(:plate(plate, spot)) {
       _ = @record.add(Bed { plate, spot, period: @period() })
     }
@@ -42,6 +53,8 @@ fn Game.dig(edit self) {
 }
 
 fn Game.wade(edit self, direction: Direction) {
+  proved require @busy_for == 0
+
   shore = far_shore(@terrain, @herd.leader, direction) else {
     @news = :too_far_to_wade
     return
@@ -55,6 +68,8 @@ fn Game.wade(edit self, direction: Direction) {
 
 // The first dry tile straight ahead, if it's near enough to wade to.
 fn far_shore(terrain: Terrain, from: Point, direction: Direction) -> Point? {
+  claim if result is some(shore) { terrain.get(shore) is not none }
+
   var tile = from
   for _ in 0..=most_tiles_to_wade {
     tile = tile.plus(direction.shift)
@@ -90,6 +105,8 @@ fn nearest(tiles: [Point], from: Point) -> Point {
 }
 
 fn Game.journey_to(edit self, tile: Point, news: News) {
+  proved require @terrain.get(tile) is some(:plate(_, _))
+
   @herd.cross_to(tile)
   @busy_for = ticks_after_journey
   @spend_talent(news)
