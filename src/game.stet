@@ -69,6 +69,19 @@ pub type Game {
   // A herd that can't move is never on ground that will sink.
   claim if @busy_for > 0 { @terrain.get(@herd.leader) is not some(:bridge(_)) }
 
+  // No period comes twice, and within one, a talent that has been used only ever runs down.
+  claim every method { @tick >= old @tick }
+  claim every method {
+    if @period() == (old self).period() and old @talent is not :unused {
+      has_run_down(old @talent, @talent) and @talents_used == old @talents_used
+    }
+  }
+  claim @talents_used <= Int(periods.period_at(@tick)) + if @talent is :unused { 0 } else { 1 }
+
+  // No talent is under way outside its own period, or before the first t.
+  claim suits(@talent, periods.period_at(@tick))
+  claim if @talents_used == 0 { @talent is :unused }
+
 pub fn Game.new(seed: Int) -> Game {
   earth = World.new(seed)
   terrain = earth.terrain(0)
@@ -112,6 +125,9 @@ pub fn Game.act(edit self, action: Action) {
     any bed in @record.beds { @lies_on(bed, @herd.leader) }
   }
 
+  // Nothing else sets a talent off.
+  claim action is :use_talent or @talents_used == old @talents_used
+
   if action is not :wait {
     while @busy_for > 0 and not @is_over() { @pass_tick() }
   }
@@ -151,6 +167,21 @@ pub fn Game.wait_to_the_end(edit self) {
 
 fn Game.walk(edit self, direction: Direction) {
   require @busy_for == 0
+
+  // The sea stops any herd that isn't ready to wade, and a step is free only if there's one left.
+  spec is_dry = (old @terrain).at(
+    (old @herd).leader.x + direction.shift.x,
+    (old @herd).leader.y + direction.shift.y,
+  ) is not none
+  claim if not is_dry and old @talent is not :ready_to_wade { @is_same_but_for_news(old self) }
+  claim if is_dry {
+    if old @talent is :free_steps(left) {
+      @tick == old @tick
+        and if left > 1 { @talent == :free_steps(left - 1) } else { @talent is :used }
+    } else {
+      @tick == old @tick + 1
+    }
+  }
 
   tile = @herd.leader.plus(direction.shift)
   if @terrain.get(tile) is none {
@@ -205,6 +236,10 @@ fn Game.pass_tick(edit self) {
     some(:bridge(sinks)) => @tick >= sinks or @busy_for == 0
     ground => @terrain.get(@herd.leader) == ground
   }
+
+  // Each period brings a talent, and time does nothing else to one.
+  claim @tick == old @tick + 1 and @talents_used == old @talents_used
+  claim @talent == if @period() == (old self).period() { old @talent } else { Talent.unused }
 
   @tick += 1
   if @busy_for > 0 { @busy_for -= 1 }

@@ -14,6 +14,13 @@ fn Game.use_talent(edit self) {
   claim @record.beds.size <= (old @record.beds).size + 1 + @herd.followers.size
   claim @stands_on_beds_from((old @record.beds).size)
 
+  // Either an unused talent is used and counted, or it's refused, which changes only the news.
+  claim if old @talent is :unused and @talent is not :unused {
+    @talents_used == old @talents_used + 1
+  } else {
+    @is_same_but_for_news(old self)
+  }
+
   if @talent is not :unused {
     @news = :talent_already_used
     return
@@ -29,12 +36,15 @@ fn Game.use_talent(edit self) {
 }
 
 fn Game.spend_talent(edit self, news: News, left: Talent = :used) {
+  proved require @talent is :unused and left is not :unused and suits(left, @period())
+
   @talent = left
   @talents_used += 1
   @news = news
 }
 
 fn Game.dig(edit self) {
+  proved require @talent is :unused
   claim @record.beds.size <= (old @record.beds).size + 1 + @herd.followers.size
   claim @stands_on_beds_from((old @record.beds).size)
 
@@ -53,7 +63,7 @@ fn Game.dig(edit self) {
 }
 
 fn Game.wade(edit self, direction: Direction) {
-  proved require @busy_for == 0
+  proved require @talent is :ready_to_wade and @busy_for == 0
 
   shore = far_shore(@terrain, @herd.leader, direction) else {
     @news = :too_far_to_wade
@@ -80,6 +90,8 @@ fn far_shore(terrain: Terrain, from: Point, direction: Direction) -> Point? {
 }
 
 fn Game.go_home(edit self) {
+  proved require @talent is :unused
+
   first = @record.beds.first() else {
     @news = :no_home
     return
@@ -90,6 +102,8 @@ fn Game.go_home(edit self) {
 }
 
 fn Game.float(edit self) {
+  proved require @talent is :unused
+
   coast = @coast_underfoot() else {
     @news = :not_on_coast
     return
@@ -105,9 +119,35 @@ fn nearest(tiles: [Point], from: Point) -> Point {
 }
 
 fn Game.journey_to(edit self, tile: Point, news: News) {
-  proved require @terrain.get(tile) is some(:plate(_, _))
+  proved require @talent is :unused and @terrain.get(tile) is some(:plate(_, _))
 
   @herd.cross_to(tile)
   @busy_for = ticks_after_journey
   @spend_talent(news)
+}
+
+// The terms that the claims use.
+
+spec fn suits(talent: Talent, period: Period) -> Bool {
+  match talent {
+    :free_steps(left) => period is :permian and 1 <= left <= 10
+    :ready_to_wade => period is :jurassic
+    :unused | :used => true
+  }
+}
+
+spec fn has_run_down(before: Talent, after: Talent) -> Bool {
+  match (before, after) {
+    (:free_steps(had), :free_steps(left)) => left <= had
+    else => after == before or after is :used
+  }
+}
+
+spec fn Game.is_same_but_for_news(self, before: Game) -> Bool {
+  @tick == before.tick
+    and @herd == before.herd
+    and @record.beds == before.record.beds
+    and @busy_for == before.busy_for
+    and @talent == before.talent
+    and @talents_used == before.talents_used
 }
