@@ -21,6 +21,17 @@ fn Game.use_talent(edit self) {
     @is_same_but_for_news(old self)
   }
 
+  // Each shape has its own.
+  claim if old @talent is :unused {
+    match @period() {
+      :permian => @talent is :free_steps(10) and @herd == old @herd and @busy_for == old @busy_for
+      :triassic => @is_after_dig(old self)
+      :jurassic => @talent is :ready_to_wade and @herd == old @herd and @busy_for == old @busy_for
+      :cretaceous => @is_after_going_home(old self)
+      :paleogene => @is_after_float(old self)
+    }
+  }
+
   if @talent is not :unused {
     @news = :talent_already_used
     return
@@ -47,12 +58,14 @@ fn Game.dig(edit self) {
   proved require @talent is :unused
   claim @record.beds.size <= (old @record.beds).size + 1 + @herd.followers.size
   claim @stands_on_beds_from((old @record.beds).size)
+  claim @is_after_dig(old self)
 
   beds_before = @record.beds.size
   if not @leave_bed() { return }
   for at, tile in @herd.followers {
     invariant beds_before < @record.beds.size <= beds_before + 1 + at
     invariant @stands_on_beds_from(beds_before)
+    invariant every done in @herd.followers[..at] { not @has_room_for_bed(done) }
 
     if @terrain.get(tile) is some(:plate(plate, spot)) {
       _ = @record.add(Bed { plate, spot, period: @period() })
@@ -79,6 +92,15 @@ fn Game.wade(edit self, direction: Direction) {
 // The first dry tile straight ahead, if it's near enough to wade to.
 fn far_shore(terrain: Terrain, from: Point, direction: Direction) -> Point? {
   claim if result is some(shore) { terrain.get(shore) is not none }
+  claim if result is some(shore) {
+    steps = grid.steps_between(from, shore)
+    1 <= steps <= 7
+      and shore.x == from.x + steps * direction.shift.x
+      and shore.y == from.y + steps * direction.shift.y
+      and is_sea_ahead(terrain, from, direction, steps - 1)
+  } else {
+    is_sea_ahead(terrain, from, direction, 7)
+  }
 
   var tile = from
   for _ in 0..=most_tiles_to_wade {
@@ -91,6 +113,7 @@ fn far_shore(terrain: Terrain, from: Point, direction: Direction) -> Point? {
 
 fn Game.go_home(edit self) {
   proved require @talent is :unused
+  claim @is_after_going_home(old self)
 
   first = @record.beds.first() else {
     @news = :no_home
@@ -103,6 +126,7 @@ fn Game.go_home(edit self) {
 
 fn Game.float(edit self) {
   proved require @talent is :unused
+  claim @is_after_float(old self)
 
   coast = @coast_underfoot() else {
     @news = :not_on_coast
@@ -115,6 +139,8 @@ fn Game.float(edit self) {
 
 // A tie goes to the northernmost, and then the westernmost.
 fn nearest(tiles: [Point], from: Point) -> Point {
+  claim tiles.has(result) and every other in tiles { is_no_farther(from, result, other) }
+
   tiles.min_by(tile => (tile.steps_to(from), tile.y, tile.x)) else panic("there are no tiles")
 }
 
@@ -150,4 +176,54 @@ spec fn Game.is_same_but_for_news(self, before: Game) -> Bool {
     and @busy_for == before.busy_for
     and @talent == before.talent
     and @talents_used == before.talents_used
+}
+
+// If the leader's tile had room for a bed, then none of the herd's has any now.
+spec fn Game.is_after_dig(self, before: Game) -> Bool {
+  if not before.has_room_for_bed(before.herd.leader) { return @is_same_but_for_news(before) }
+  @talent is :used
+    and @busy_for == 6
+    and @herd == before.herd
+    and not @has_room_for_bed(@herd.leader)
+    and every tile in @herd.followers { not @has_room_for_bed(tile) }
+}
+
+spec fn Game.has_room_for_bed(self, tile: Point) -> Bool {
+  @terrain.get(tile) is some(:plate(_, _)) and every bed in @record.beds { not @lies_on(bed, tile) }
+}
+
+spec fn is_sea_ahead(terrain: Terrain, from: Point, direction: Direction, tiles: Int) -> Bool {
+  every steps in 1..=tiles {
+    terrain.at(from.x + steps * direction.shift.x, from.y + steps * direction.shift.y) is none
+  }
+}
+
+spec fn Game.is_after_going_home(self, before: Game) -> Bool {
+  if before.record.beds.first() is some(home) and not before.lies_on(home, before.herd.leader) {
+    @lies_on(home, @herd.leader) and @rests_from_journey()
+  } else {
+    @is_same_but_for_news(before)
+  }
+}
+
+spec fn Game.is_after_float(self, before: Game) -> Bool {
+  from = before.herd.leader
+  coast = before.coast_on(from) else return @is_same_but_for_news(before)
+  @rests_from_journey() and before.is_across(coast, @herd.leader) and every other: Point {
+    if before.is_across(coast, other) { is_no_farther(from, @herd.leader, other) }
+  }
+}
+
+spec fn Game.rests_from_journey(self) -> Bool {
+  @talent is :used and @busy_for == 10 and every tile in @herd.followers { tile == @herd.leader }
+}
+
+spec fn Game.is_across(self, coast: Int, tile: Point) -> Bool {
+  @coast_on(tile) is some(other) and other != coast and other / 2 == coast / 2
+}
+
+// Of two tiles as near, the more southern counts as farther, and then the more eastern.
+spec fn is_no_farther(from: Point, tile: Point, other: Point) -> Bool {
+  lead = grid.steps_between(from, other) - grid.steps_between(from, tile)
+  lead > 0 or (lead == 0 and (tile.y < other.y or (tile.y == other.y and tile.x <= other.x)))
 }
