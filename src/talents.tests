@@ -1,3 +1,5 @@
+import random
+
 fn game_at(tick: Tick, seed: Int = 14) -> Game {
   var game = Game.new(seed)
   game.wait_until(tick)
@@ -45,7 +47,7 @@ test "a follower on a bridge leaves no bed, and one beyond it leaves a bed on it
 
 test "from every shore, a wade is one step to the first dry tile, over at most six of sea" {
   var widths = Set<Int>(), landings = List<world.Ground>()
-  for (seed, tick) in [(14, 196), (1, 250), (2, 306)] {
+  for (seed, tick) in [(14, 196), (14, 200), (1, 250), (2, 306)] {
     var ready = game_at(tick, seed)
     ready.act(:use_talent)
     dry = grid.all_points().filter(tile => ready.terrain.get(tile) is not none)
@@ -79,6 +81,7 @@ test "from every shore, a wade is one step to the first dry tile, over at most s
   }
 
   expect [1, 6, 7].all(width => widths.has(width))
+  expect landings.has(:bridge(201))  // This one sinks as the herd arrives.
   expect landings.any(ground => ground is :bridge(_))
     and landings.any(ground => ground is :island(_))
 }
@@ -170,4 +173,23 @@ test "of equally near tiles, north comes before west, and west before east" {
   var tiles: List<Point> = [Point { x: 0, y: -3 }, northeast, northwest, Point { x: -2, y: 0 }]
   if each(false, true) { tiles.reverse() }
   expect nearest(tiles, grid.no_shift) == northwest
+}
+
+test "a herd that keeps trying its talent gets at most one in each period, and stays dry" {
+  seed = each(0..12)
+  var game = Game.new(seed), rng = random.new(seed), used_in = List<Period>()
+  while not game.is_over() {
+    game.act(match rng.below(20) {
+      0 => :leave_bed
+      1..=3 => :use_talent
+      else => :walk(Direction.all[rng.below(4)])
+    })
+
+    if game.talent is not :unused { _ = used_in.push_unique(game.period()) }
+    expect game.talents_used == used_in.size
+    expect game.terrain.get(game.herd.leader) is not none
+    expect game.herd.followers.all(tile => game.terrain.get(tile) is not none)
+  }
+
+  expect used_in.size >= 3
 }

@@ -510,3 +510,9 @@ test "the help's second page explains the five talents, and a crowded coast" {
     expect shown.contains(words)
   }
 }
+
+test "a talent's news doesn't hide the warning of a sinking strip" {
+  var player = Player.new()
+  shown = player.press("{wait(123)}wwww{wait(17)}t")
+  expect player.state.game.news == :ground_wont_last and shown.contains(flood_warning)
+}
