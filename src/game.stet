@@ -125,8 +125,11 @@ pub fn Game.act(edit self, action: Action) {
     any bed in @record.beds { @lies_on(bed, @herd.leader) }
   }
 
-  // Nothing else sets a talent off.
+  // No other action sets a talent off, or spends an unused one.
   claim action is :use_talent or @talents_used == old @talents_used
+  claim if old @talent is :unused or @period() != (old self).period() {
+    action is :use_talent or @talent is :unused
+  }
 
   if action is not :wait {
     while @busy_for > 0 and not @is_over() { @pass_tick() }
