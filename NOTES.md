@@ -26,6 +26,7 @@
 - A tile that touches two rifts counts for the shorter one, whose letter it shows.
 - A refused step, bed or talent takes no time, and a refused talent isn't used up.
 - A talent that's unused or under way is lost when its period ends. A rest that it began runs on in full, as a bed's does.
+- News of the world, such as a bridge that sinks, replaces a talent's news, even in the step of a wade.
 - A second `t` is refused while a talent is under way, and leaves that as it was.
 - Of the beds of one dig, the leader's is the first, so it's home if there was none before.
 - Steps on dry ground don't use up a wade. Longnecks may wade onto a strip that's about to sink, and go down with it.

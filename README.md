@@ -15,8 +15,9 @@ It needs a UTF-8 terminal of at least 80 by 24.
 |-|-|
 | arrows, WASD or HJKL | walk a tile, which takes half a million years |
 | space | leave a bed, which takes three million |
+| `t` | use this shape's talent |
 | `.` | wait half a million |
-| `?` | show the help |
+| `?` | show the help, where Tab turns the page |
 | `p`, `q` or Esc | pause, after which `q` quits and `g` skips to the geologist |
 
 A capital does just what its small letter does, so Caps Lock makes no difference.
@@ -35,14 +36,31 @@ A coast shows a mark for each bed, but with more than five beds, its five column
 periods, oldest first and each in its own color: `·` for none, a digit for one to nine, and `+` for
 ten or more.
 
+## Talents
+Each shape has a talent, which `t` uses once in that shape's period.
+
+| Shape | Talent | It's refused |
+|-|-|-|
+| `▲` Sailbacks | **Bask.** Their next ten steps take no time. The clock still runs by itself. | |
+| `▼` Tuskers | **Dig.** They leave a bed under the leader, and one under each follower on a continent's tile that has none, all for one bed's rest. | wherever space would be |
+| `Γ` Longnecks | **Wade.** Their next step into the sea goes straight on to the first dry tile, if at most six tiles of sea lie between. If not, they stay where they are, still ready. | |
+| `Ψ` Hornfaces | **Go home.** They go to the game's first bed, wherever it has drifted, and rest for five million years. | with no bed, or on that one |
+| `●` Domeshells | **Float.** They go to the nearest tile of the same rift's other coast, counting steps as if the sea were land, and rest for five million years. A tie goes north, and then west. | anywhere but on a coast |
+
+The followers cross the sea with their leader. A refused talent takes no time and isn't used up. A
+resting herd first finishes its rest, and gets the talent of the period that it's then in. The panel
+shows what's left of the talent, which is lost when the period ends. The geologist's panel counts
+the talents that you used, but they neither cost nor earn points.
+
 ## What's proved
 These hold in every world, for any play. A proof says nothing about a call that panics or never ends.
 
 **Beds**
 - No move and no passing of time changes a bed's plate, spot or period, or removes it. The ground
   under it is always just where its plate has drifted. Drawing it there is only tested.
-- A bed is left only by that action, one at a time, under the leader and of the current period.
-  While there's time, a continent refuses one only where it has one already.
+- A bed is left only by that action or by a dig, and is of the current period. There's one under the
+  leader, and only a dig leaves more, under followers. While there's time, a continent refuses an
+  ordinary bed only where it has one already.
 
 **The geologist**
 - The counts are exactly the game's beds, by coast and period. Which spots make up a coast is only
@@ -66,6 +84,18 @@ These hold in every world, for any play. A proof says nothing about a call that 
 - A strip of bridge never drops the leader in the sea before that strip's time. As time passes, it
   keeps its spot on a drifting plate, or stays aboard its island.
 
+**Talents**
+- Each period brings one talent, which only that action sets off, at most once. Free steps exist
+  only in the Permian, and a herd is ready to wade only in the Jurassic.
+- Once any rest is over, a refused talent changes nothing but the news.
+- Basking gives ten free steps, and each step uses one. Without one, a step on dry ground takes half
+  a million years. A step into the sea changes nothing but the news, unless the herd is ready to wade.
+- Digging, going home and floating do what the table says, and are refused just where it says. Which
+  coast a tile is on, and that a rest then runs its full length, are only tested.
+- The shore that's found for a wade is the first dry tile straight ahead, whenever at most six tiles
+  of sea lie between, and there's none otherwise. Moving the herd there, and using up the wade, are
+  only tested.
+
 **Worlds**
 - There are six continents and ten rifts, and no two continents ever overlap.
 - At every tick until its bridge sinks, a rift has a dry walk from one of its continents to the
@@ -80,8 +110,9 @@ and for too few islands with a clear course, and draws again if it finds any. It
 checks are enough. That a draft always passes in the end is only tested.
 
 ## What's checked at run time
-The herd starts on land, no ground leaves the map, and an island has water to float in. The game
-panics if one of these fails. In play, that undoes the move and says so on the last row.
+The herd starts on land, no ground leaves the map, an island has water to float in, and a floating
+herd has a coast to land on. The game panics if one of these fails. In play, that undoes the move
+and says so on the last row.
 
 ## What else is only tested
 - Once the bridges are gone, islands alone lead from any continent to any other, given time. That's
@@ -90,6 +121,7 @@ panics if one of these fails. In play, that undoes the move and says so on the l
   allow 20.
 - The screens, including beds that drift with their plates, the herd's shape in each period, and the
   warning that its strip is about to sink.
+- Six random games without `t` play out just as they did before there were talents.
 - Each of the 26 letters does the same, capital or small, on every screen.
 - What each action costs, how the followers trail, the keys, and the reassembled map.
 - The terminal is put back after `q`, Ctrl-C, a signal to stop or the end of the input, and when
