@@ -1,7 +1,7 @@
 # Notes
 
 ## Open questions
-- Should a talent's news show while the leader is on a sinking strip? The ticket has the news line tell what `t` did, but the flood warning already takes that line there. For now the warning wins, as it does over a refused bed, and only the panel shows whether the talent was used.
+- Should `u` take back the beds and talents of the years that it undoes? The ticket has play go on "from that moment", but names neither, and rules 1 and 11 forbid it. So for now every bed stays, even one of a period that's now still to come, and what was used of a talent stays used. A bed can thus outlast the rest that paid for it. The other way to keep both rules would be to stop the clock at the last bed or talent, which would often deny the second chance.
 
 ## Rules that must always hold
 1. A fossil bed stays at the same spot on its plate forever.
@@ -17,22 +17,27 @@
 11. I get each shape's talent at most once, and nothing of it works outside its own period.
 12. No talent leaves any of my herd in the sea, or changes a bed that's already there.
 13. If I never press `t`, talents make no difference to any world, cost, join or score.
+14. I can turn the clock back at most three times in a game.
+15. Going back never changes a world's history: at any age, its continents, bridges and islands are where they always are at that age.
+16. If I never press `u`, going back makes no difference to any world, cost, join or score.
 
 ## Other rules
 - A game runs from 299 to 23 million years ago, over five periods. Left alone, a million years pass each second.
 - A world has six continents and ten rifts, and its number settles all of its history.
 - A tile holds one bed. A bed can be left inland, where it counts for nothing, but not on a bridge or an island.
-- A bed belongs to the period in which it was begun. A key pressed while the herd rests first finishes the rest.
+- A bed belongs to the period in which it was begun. A step, bed or talent that's asked for while the herd rests first finishes the rest. `u` never does, even if it's refused.
 - A tile that touches two rifts counts for the shorter one, whose letter it shows.
 - A refused step, bed or talent takes no time, and a refused talent isn't used up.
-- A talent that's unused or under way is lost when its period ends. A rest that it began runs on in full, as a bed's does.
+- A talent that's unused or under way is lost when its period ends, unless `u` goes back into that period, which finds it as it was last left. A rest that it began runs on in full, as a bed's does.
 - News of the world, such as a bridge that sinks, replaces a talent's news, even in the step of a wade.
 - A second `t` is refused while a talent is under way, and leaves that as it was.
 - Of the beds of one dig, the leader's is the first, so it's home if there was none before.
 - Steps on dry ground don't use up a wade. Longnecks may wade onto a strip that's about to sink, and go down with it.
 - After wading, going home or floating, the followers are all on the leader's tile, and the herd faces the way that it went.
+- Beds, talents and free steps take no time to begin, so the herd can do several things at one age. `u` puts it where it last stood at that age, with any rest that it had just begun. It's refused while the clock is at the start, even after free steps.
+- `u` goes back through the game as it now stands, and never into years that an earlier `u` undid.
 - A bridge shifts as its plates move, and takes the herd along.
-- A strip shows as ≈≈ for its last seven million years. While the leader stands on one, a warning takes the place of the news.
+- A strip shows as ≈≈ for its last seven million years. While the leader stands on one, a warning takes the place of the news, whatever key was pressed.
 - If the ground sinks under the herd, it's put on the nearest continent or island, and loses five million years. It never dies.
 - Every bridge outlasts the Permian, and all are gone by the end of the Cretaceous. Five of them leave an island, which crosses its rift every nine million years.
 - A rift gets no island if that would ever run into a continent, a bridge or another island.
