@@ -52,7 +52,7 @@ pub fn draw_panel(finished: Game, scene: Ending) -> Frame {
   joined = joined_coasts(scene)
   score = score_so_far(scene)
   frame.put(0, 6, "Score {score} of {scene.findings.counts.size}", palette.ink(bold: true))
-  frame.put(0, 7, "Talents used: {finished.talents_used}", palette.ink(palette.ash))
+  frame.put(0, 7, "Talents used: {finished.talents_used()}", palette.ink(palette.ash))
   frame.put(0, panel.ledger_row - 1, "rift  beds", palette.ink(palette.ash))
   for rift in 0..finished.earth.map.rifts.size {
     is_marked = not scene.is_done() and joined.last_items(2).any(coast => coast / 2 == rift)

@@ -38,7 +38,7 @@ pub type News =
   | floated(rift: Size)
   | not_on_coast
 
-// `busy_for` is how many more ticks the herd has to stand still. `talent` is this period's.
+// `busy_for` is how many more ticks the herd has to stand still. `talents` has one for each period.
 pub type Game {
   pub readonly earth: Frozen<World>,
   pub readonly tick: Tick = 0,
@@ -46,8 +46,7 @@ pub type Game {
   pub readonly herd: Herd,
   pub readonly record: Record,
   pub readonly busy_for: Size = 0,
-  pub readonly talent: Talent = :unused,
-  pub readonly talents_used: Size = 0,
+  talents: [Talent; 5] = [:unused; 5],
   pub readonly news: News = :period_began(:permian),
 }
   // Nothing that the player or the ages do changes a bed's plate, spot or period.
@@ -69,18 +68,17 @@ pub type Game {
   // A herd that can't move is never on ground that will sink.
   claim if @busy_for > 0 { @terrain.get(@herd.leader) is not some(:bridge(_)) }
 
-  // No period comes twice, and within one, a talent that has been used only ever runs down.
   claim every method { @tick >= old @tick }
+
+  // A talent that has been used only ever runs down, whatever the clock does.
   claim every method {
-    if @period() == (old self).period() and old @talent is not :unused {
-      has_run_down(old @talent, @talent) and @talents_used == old @talents_used
+    every at in 0..5 {
+      old @talents[at] is :unused or has_run_down(old @talents[at], @talents[at])
     }
   }
-  claim @talents_used <= Int(periods.period_at(@tick)) + if @talent is :unused { 0 } else { 1 }
 
-  // No talent is under way outside its own period, or before the first t.
-  claim suits(@talent, periods.period_at(@tick))
-  claim if @talents_used == 0 { @talent is :unused }
+  // No period has another's talent under way.
+  claim every period: Period { suits(@talents[Int(period)], period) }
 
 pub fn Game.new(seed: Int) -> Game {
   earth = World.new(seed)
@@ -126,9 +124,10 @@ pub fn Game.act(edit self, action: Action) {
   }
 
   // No other action sets a talent off, or spends an unused one.
-  claim action is :use_talent or @talents_used == old @talents_used
-  claim if old @talent is :unused or @period() != (old self).period() {
-    action is :use_talent or @talent is :unused
+  claim every at in 0..5 {
+    if old @talents[at] is :unused and @talents[at] is not :unused {
+      action is :use_talent and at == Int(@period())
+    }
   }
 
   if action is not :wait {
@@ -176,11 +175,14 @@ fn Game.walk(edit self, direction: Direction) {
     (old @herd).leader.x + direction.shift.x,
     (old @herd).leader.y + direction.shift.y,
   ) is not none
-  claim if not is_dry and old @talent is not :ready_to_wade { @is_same_but_for_news(old self) }
+  claim if not is_dry and (old self).talent() is not :ready_to_wade {
+    @is_same_but_for_news(old self)
+  }
+
   claim if is_dry {
-    if old @talent is :free_steps(left) {
+    if (old self).talent() is :free_steps(left) {
       @tick == old @tick
-        and if left > 1 { @talent == :free_steps(left - 1) } else { @talent is :used }
+        and if left > 1 { @talent() == :free_steps(left - 1) } else { @talent() is :used }
     } else {
       @tick == old @tick + 1
     }
@@ -188,7 +190,7 @@ fn Game.walk(edit self, direction: Direction) {
 
   tile = @herd.leader.plus(direction.shift)
   if @terrain.get(tile) is none {
-    if @talent is :ready_to_wade { return @wade(direction) }
+    if @talent() is :ready_to_wade { return @wade(direction) }
     @news = :sea_in_the_way
     return
   }
@@ -198,9 +200,9 @@ fn Game.walk(edit self, direction: Direction) {
   // A refusal is out of date once the herd has moved on.
   if is_refusal(@news) { @news = :period_began(@period()) }
 
-  match @talent {
-    :free_steps(1) => @talent = :used
-    :free_steps(left) => @talent = :free_steps(left - 1)
+  match @talent() {
+    :free_steps(1) => @talents[Int(@period())] = :used
+    :free_steps(left) => @talents[Int(@period())] = :free_steps(left - 1)
     else => @pass_tick()
   }
 }
@@ -240,13 +242,11 @@ fn Game.pass_tick(edit self) {
     ground => @terrain.get(@herd.leader) == ground
   }
 
-  // Each period brings a talent, and time does nothing else to one.
-  claim @tick == old @tick + 1 and @talents_used == old @talents_used
-  claim @talent == if @period() == (old self).period() { old @talent } else { Talent.unused }
+  // Time does nothing to a talent, except to bring the next period's into play.
+  claim @tick == old @tick + 1 and @talents == old @talents
 
   @tick += 1
   if @busy_for > 0 { @busy_for -= 1 }
-  if periods.period_at(@tick) != periods.period_at(@tick - 1) { @talent = :unused }
   if news_at(@earth.value, @tick) is some(news) { @news = news }
 
   after = @earth.terrain(@tick)

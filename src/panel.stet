@@ -36,7 +36,7 @@ pub fn draw(current: Game) -> Frame {
   )
   left = "{years_until(current, periods.end_of(period))} My"
   frame.put(0, 6, period.title.pad_end(width - left.size) + left, palette.ink())
-  talent_color = if current.talent is :used { palette.ash } else { palette.period(period) }
+  talent_color = if current.talent() is :used { palette.ash } else { palette.period(period) }
   frame.put(0, 7, talent_text(current), palette.ink(talent_color))
 
   findings = current.survey()
@@ -62,7 +62,7 @@ pub fn draw(current: Game) -> Frame {
 }
 
 fn talent_text(current: Game) -> Text {
-  match current.talent {
+  match current.talent() {
     :unused => "t {current.period().talent}"
     :free_steps(left) => "free steps: {left}"
     :ready_to_wade => "ready to wade"

@@ -8,6 +8,11 @@ const ticks_after_journey = 10
 // What's left of a period's talent.
 pub type Talent = unused | free_steps(Size) | ready_to_wade | used
 
+// The one talent that's in play, which is this period's.
+pub fn Game.talent(self) -> Talent { @talents[Int(@period())] }
+
+pub fn Game.talents_used(self) -> Size { @talents.count(talent => talent is not :unused) }
+
 fn Game.use_talent(edit self) {
   claim @tick == old @tick
   claim @period() is :triassic or @record.beds == old @record.beds
@@ -15,24 +20,24 @@ fn Game.use_talent(edit self) {
   claim @stands_on_beds_from((old @record.beds).size)
 
   // Either an unused talent is used and counted, or it's refused, which changes only the news.
-  claim if old @talent is :unused and @talent is not :unused {
-    @talents_used == old @talents_used + 1
+  claim if (old self).talent() is :unused and @talent() is not :unused {
+    @talents_used() == (old self).talents_used() + 1
   } else {
     @is_same_but_for_news(old self)
   }
 
   // Each shape has its own.
-  claim if old @talent is :unused {
+  claim if (old self).talent() is :unused {
     match @period() {
-      :permian => @talent is :free_steps(10) and @herd == old @herd and @busy_for == old @busy_for
+      :permian => @talent() is :free_steps(10) and @herd == old @herd and @busy_for == old @busy_for
       :triassic => @is_after_dig(old self)
-      :jurassic => @talent is :ready_to_wade and @herd == old @herd and @busy_for == old @busy_for
+      :jurassic => @talent() is :ready_to_wade and @herd == old @herd and @busy_for == old @busy_for
       :cretaceous => @is_after_going_home(old self)
       :paleogene => @is_after_float(old self)
     }
   }
 
-  if @talent is not :unused {
+  if @talent() is not :unused {
     @news = :talent_already_used
     return
   }
@@ -47,15 +52,14 @@ fn Game.use_talent(edit self) {
 }
 
 fn Game.spend_talent(edit self, news: News, left: Talent = :used) {
-  proved require @talent is :unused and left is not :unused and suits(left, @period())
+  proved require @talent() is :unused and left is not :unused and suits(left, @period())
 
-  @talent = left
-  @talents_used += 1
+  @talents[Int(@period())] = left
   @news = news
 }
 
 fn Game.dig(edit self) {
-  proved require @talent is :unused
+  proved require @talent() is :unused
   claim @record.beds.size <= (old @record.beds).size + 1 + @herd.followers.size
   claim @stands_on_beds_from((old @record.beds).size)
   claim @is_after_dig(old self)
@@ -76,7 +80,7 @@ fn Game.dig(edit self) {
 }
 
 fn Game.wade(edit self, direction: Direction) {
-  proved require @talent is :ready_to_wade and @busy_for == 0
+  proved require @talent() is :ready_to_wade and @busy_for == 0
 
   shore = far_shore(@terrain, @herd.leader, direction) else {
     @news = :too_far_to_wade
@@ -84,7 +88,7 @@ fn Game.wade(edit self, direction: Direction) {
   }
 
   @herd.cross_to(shore)
-  @talent = :used
+  @talents[Int(@period())] = :used
   @news = :waded
   @pass_tick()
 }
@@ -112,7 +116,7 @@ fn far_shore(terrain: Terrain, from: Point, direction: Direction) -> Point? {
 }
 
 fn Game.go_home(edit self) {
-  proved require @talent is :unused
+  proved require @talent() is :unused
   claim @is_after_going_home(old self)
 
   first = @record.beds.first() else {
@@ -125,7 +129,7 @@ fn Game.go_home(edit self) {
 }
 
 fn Game.float(edit self) {
-  proved require @talent is :unused
+  proved require @talent() is :unused
   claim @is_after_float(old self)
 
   coast = @coast_underfoot() else {
@@ -145,7 +149,7 @@ fn nearest(tiles: [Point], from: Point) -> Point {
 }
 
 fn Game.journey_to(edit self, tile: Point, news: News) {
-  proved require @talent is :unused and @terrain.get(tile) is some(:plate(_, _))
+  proved require @talent() is :unused and @terrain.get(tile) is some(:plate(_, _))
 
   @herd.cross_to(tile)
   @busy_for = ticks_after_journey
@@ -174,14 +178,13 @@ spec fn Game.is_same_but_for_news(self, before: Game) -> Bool {
     and @herd == before.herd
     and @record.beds == before.record.beds
     and @busy_for == before.busy_for
-    and @talent == before.talent
-    and @talents_used == before.talents_used
+    and @talents == before.talents
 }
 
 // If the leader's tile had room for a bed, then none of the herd's has any now.
 spec fn Game.is_after_dig(self, before: Game) -> Bool {
   if not before.has_room_for_bed(before.herd.leader) { return @is_same_but_for_news(before) }
-  @talent is :used
+  @talent() is :used
     and @busy_for == 6
     and @herd == before.herd
     and not @has_room_for_bed(@herd.leader)
@@ -215,7 +218,7 @@ spec fn Game.is_after_float(self, before: Game) -> Bool {
 }
 
 spec fn Game.rests_from_journey(self) -> Bool {
-  @talent is :used and @busy_for == 10 and every tile in @herd.followers { tile == @herd.leader }
+  @talent() is :used and @busy_for == 10 and every tile in @herd.followers { tile == @herd.leader }
 }
 
 spec fn Game.is_across(self, coast: Int, tile: Point) -> Bool {

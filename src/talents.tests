@@ -10,19 +10,19 @@ test "a refused step isn't one of the ten, and a second t doesn't bring more" {
   var game = game_at(0)
   game.put_herd_on(_ => true)
   for action in [Action.use_talent, :walk(:north), :walk(:south), :use_talent] { game.act(action) }
-  expect game.talent == :free_steps(9) and game.talents_used == 1 and game.tick == 0
+  expect game.talent() == :free_steps(9) and game.talents_used() == 1 and game.tick == 0
 }
 
 test "beds and waiting cost a basking herd what they always did" {
   var game = game_at(0)
   for action in [Action.use_talent, :wait, :leave_bed, :walk(:east)] { game.act(action) }
-  expect game.talent == :free_steps(9) and game.tick == 7
+  expect game.talent() == :free_steps(9) and game.tick == 7
 }
 
 test "a step isn't free after a rest that outlasts the Permian" {
   var game = game_at(90)
   for action in [Action.use_talent, :leave_bed, :walk(:east)] { game.act(action) }
-  expect game.talent == :unused and game.tick == 97
+  expect game.talent() == :unused and game.tick == 97
 }
 
 test "followers that share a tile leave one bed there, and the leader's comes first" {
@@ -65,7 +65,7 @@ test "from every shore, a wade is one step to the first dry tile, over at most s
         _ = widths.add(width)
         if width > 6 {
           expect game.herd == Herd.new(from) and game.tick == tick
-          expect game.talent == :ready_to_wade and game.news == :too_far_to_wade
+          expect game.talent() == :ready_to_wade and game.news == :too_far_to_wade
           continue
         }
 
@@ -74,7 +74,7 @@ test "from every shore, a wade is one step to the first dry tile, over at most s
         waiting.herd = Herd { ..Herd.new(ahead[width]), faces_west: way is :west }
         waiting.act(:wait)
         expect game.herd == waiting.herd and game.busy_for == waiting.busy_for
-        expect game.tick == tick + 1 and game.talent == :used and game.talents_used == 1
+        expect game.tick == tick + 1 and game.talent() == :used and game.talents_used() == 1
         if ready.terrain.get(ahead[width]) is some(ground) { landings.push(ground) }
       }
     }
@@ -99,7 +99,7 @@ test "a wade works until the Jurassic's last tick, and leaves the next talent un
 
   game.herd = Herd.new(shore else panic("there's nowhere to wade"))
   game.act(:walk(:east))
-  expect game.tick == 308 and game.talent == :unused
+  expect game.tick == 308 and game.talent() == :unused
   expect (game.news == :sea_in_the_way) == (tick == 308)
 }
 
@@ -118,7 +118,7 @@ test "home is the first bed, wherever it has drifted, even for a herd that's on 
 
   // The end of the Cretaceous doesn't cut the rest short.
   game.act(:leave_bed)
-  expect game.tick == 475 and game.talent == :unused and game.news == :bed_already_here
+  expect game.tick == 475 and game.talent() == :unused and game.news == :bed_already_here
 }
 
 test "Hornfaces can go home from a bridge or an island" {
@@ -148,13 +148,13 @@ test "a float ends on the nearest tile across, the northernmost and then western
 
       number = coasts.find_where(tiles => tiles.has(from)) else {
         expect game.herd == Herd.new(from) and game.busy_for == 0
-        expect game.talent == :unused and game.talents_used == 0
+        expect game.talent() == :unused and game.talents_used() == 0
         continue
       }
 
       landed = game.herd.leader
       expect coasts[number ^ 1].has(landed) and game.herd.followers == [landed, landed, landed]
-      expect game.busy_for == 10 and game.talent == :used and game.talents_used == 1
+      expect game.busy_for == 10 and game.talent() == :used and game.talents_used() == 1
       for other in coasts[number ^ 1].filter(tile => tile != landed) {
         if other.steps_to(from) > landed.steps_to(from) { continue }
         expect other.steps_to(from) == landed.steps_to(from)
@@ -185,8 +185,8 @@ test "a herd that keeps trying its talent gets at most one in each period, and s
       else => :walk(Direction.all[rng.below(4)])
     })
 
-    if game.talent is not :unused { _ = used_in.push_unique(game.period()) }
-    expect game.talents_used == used_in.size
+    if game.talent() is not :unused { _ = used_in.push_unique(game.period()) }
+    expect game.talents_used() == used_in.size
     expect game.terrain.get(game.herd.leader) is not none
     expect game.herd.followers.all(tile => game.terrain.get(tile) is not none)
   }
