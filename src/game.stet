@@ -1,5 +1,5 @@
 // One run through the ages: the clock, the herd, and the beds that it leaves.
-part talents
+part talents, rewind
 
 import ./fossils { Bed, Record }
 import ./grid { Direction, Point }
@@ -37,8 +37,13 @@ pub type News =
   | already_home
   | floated(rift: Size)
   | not_on_coast
+  | rewound
+  | rewound_to_start
+  | nothing_to_rewind
+  | no_rewinds_left
 
-// `busy_for` is how many more ticks the herd has to stand still. `talents` has one for each period.
+// `busy_for` is how many more ticks the herd has to stand still. `talents` has one for each period,
+// and `past` has an entry for each tick before this one.
 pub type Game {
   pub readonly earth: Frozen<World>,
   pub readonly tick: Tick = 0,
@@ -47,6 +52,8 @@ pub type Game {
   pub readonly record: Record,
   pub readonly busy_for: Size = 0,
   talents: [Talent; 5] = [:unused; 5],
+  past: List<Stance> = [],
+  pub readonly rewinds_left: Size = rewinds_per_game,
   pub readonly news: News = :period_began(:permian),
 }
   // Nothing that the player or the ages do changes a bed's plate, spot or period.
@@ -68,7 +75,8 @@ pub type Game {
   // A herd that can't move is never on ground that will sink.
   claim if @busy_for > 0 { @terrain.get(@herd.leader) is not some(:bridge(_)) }
 
-  claim every method { @tick >= old @tick }
+  // The clock goes back only by using up a rewind.
+  claim every method { @tick >= old @tick or @rewinds_left < old @rewinds_left }
 
   // A talent that has been used only ever runs down, whatever the clock does.
   claim every method {
@@ -131,12 +139,12 @@ pub fn Game.act(edit self, action: Action) {
   }
 
   if action is not :wait {
-    while @busy_for > 0 and not @is_over() { @pass_tick() }
+    while @busy_for > 0 and not @is_over() { @pass_tick(@herd) }
   }
 
   if @is_over() { return }
   match action {
-    :wait => @pass_tick()
+    :wait => @pass_tick(@herd)
     :walk(direction) => @walk(direction)
     :leave_bed => _ = @leave_bed()
     :use_talent => @use_talent()
@@ -164,7 +172,7 @@ spec fn Game.stands_on_beds_from(self, first: Int) -> Bool {
 pub fn Game.wait_to_the_end(edit self) {
   claim @tick == last_tick and @record.beds == old @record.beds
 
-  while not @is_over() { @pass_tick() }
+  while not @is_over() { @pass_tick(@herd) }
 }
 
 fn Game.walk(edit self, direction: Direction) {
@@ -195,6 +203,7 @@ fn Game.walk(edit self, direction: Direction) {
     return
   }
 
+  stood = @herd
   @herd.walk_to(tile)
 
   // A refusal is out of date once the herd has moved on.
@@ -203,7 +212,7 @@ fn Game.walk(edit self, direction: Direction) {
   match @talent() {
     :free_steps(1) => @talents[Int(@period())] = :used
     :free_steps(left) => @talents[Int(@period())] = :free_steps(left - 1)
-    else => @pass_tick()
+    else => @pass_tick(stood)
   }
 }
 
@@ -213,6 +222,7 @@ table is_refusal(news: News) -> Bool {
   :no_home or :already_home              => true
   :not_on_coast                          => true
   :talent_already_used                   => true
+  :nothing_to_rewind or :no_rewinds_left => true
   else                                   => false
 }
 
@@ -233,7 +243,8 @@ fn Game.leave_bed(edit self) -> Bool {
   true
 }
 
-fn Game.pass_tick(edit self) {
+// `stood` is the herd as it was before the step, if any, that takes this tick.
+fn Game.pass_tick(edit self, take stood: Herd) {
   require @tick < last_tick
 
   // The leader keeps its spot on a plate, and its island. A bridge costs it no time until it sinks.
@@ -245,6 +256,7 @@ fn Game.pass_tick(edit self) {
   // Time does nothing to a talent, except to bring the next period's into play.
   claim @tick == old @tick + 1 and @talents == old @talents
 
+  @past.push(Stance { herd: stood, busy_for: @busy_for })
   @tick += 1
   if @busy_for > 0 { @busy_for -= 1 }
   if news_at(@earth.value, @tick) is some(news) { @news = news }

@@ -87,10 +87,11 @@ fn Game.wade(edit self, direction: Direction) {
     return
   }
 
+  stood = @herd
   @herd.cross_to(shore)
   @talents[Int(@period())] = :used
   @news = :waded
-  @pass_tick()
+  @pass_tick(stood)
 }
 
 // The first dry tile straight ahead, if it's near enough to wade to.

@@ -82,6 +82,7 @@ fn play(edit state: App) {
 
   if is_pressed(:char(' ')) { state.act(:leave_bed) }
   if is_pressed(:char('t')) { state.act(:use_talent) }
+  if is_pressed(:char('u')) { state.game.rewind() }
   if is_pressed(:char('.')) { state.act(:wait) }
   if is_pressed(:char('?')) { state.stage = :reading(:basics) }
   if is_any_pressed([:char('p'), :char('q'), :escape]) { state.stage = :paused }
@@ -122,9 +123,10 @@ fn draw(state: App) -> Frame {
         ("arrows", "walk"),
         ("space", "leave a bed"),
         ("t", "talent"),
+        ("u", "back ({state.game.rewinds_left})"),
         (".", "wait"),
         ("?", "help"),
-        ("p", "pause or quit"),
+        ("p", "pause"),
       ])
     }
     :paused => {
@@ -214,5 +216,9 @@ fn news_text(current: Game) -> Text {
     :floated(rift) =>
       "The herd floats across rift {map_view.rift_letter(rift)}, and rests for five million years."
     :not_on_coast => "The herd can only float from a coast. Find a lettered tile."
+    :rewound => "The clock turns back five million years."
+    :rewound_to_start => "The clock turns back as far as it can, to the start of the game."
+    :nothing_to_rewind => "The clock can't go back beyond the start of the game."
+    :no_rewinds_left => "You've turned the clock back three times already."
   }
 }

@@ -366,10 +366,10 @@ test "free steps don't hold back the clock, however often they come" {
   expect age_and_talent(player.look()) == "296, free steps: 1"
 }
 
-test "the row of keys names t, and still fits" {
+test "the row of keys names t and u, and still fits" {
   var player = Player.new()
   expect player.look().lines()[keys_row].trim()
-    == "arrows walk  space leave a bed  t talent  . wait  ? help  p pause or quit"
+    == "arrows walk  space leave a bed  t talent  u back (3)  . wait  ? help  p pause"
 }
 
 test "t does nothing in the help, in a pause or at the end" {
@@ -515,4 +515,107 @@ test "a talent's news doesn't hide the warning of a sinking strip" {
   var player = Player.new()
   shown = player.press("{wait(123)}wwww{wait(17)}t")
   expect player.state.game.news == :ground_wont_last and shown.contains(flood_warning)
+}
+
+// The age, and how many times the clock can still be turned back.
+fn age_and_rewinds(screen: Str) -> Text {
+  age = panel_line(screen, -1).cut(' ').0
+  left = screen.lines()[keys_row].cut_text("u back ").1 else panic("the row of keys has no u")
+  "{age} {left.cut(' ').0}"
+}
+
+// Expects all that's above the news to be as in a game of only these keys.
+fn Player.expect_as_after(edit self, keys: Str) {
+  var other = Player.new(@state.seed)
+  (shown, expected) = (@look(), other.press(keys))
+  expect shown.lines()[..news_row] == expected.lines()[..news_row]
+  expect @state.game.herd == other.state.game.herd
+}
+
+test "u is refused at the start, and soon after it goes back as far as it can" {
+  var player = Player.new(seed: 14)
+  start = player.state.game.herd.leader
+  refused = player.press("u")
+  expect refused.contains("can't go back beyond the start")
+  expect age_and_rewinds(refused) == "299 (3)"
+  expect not player.press("ddd").contains("can't go back")
+
+  shown = player.press("u")
+  expect shown.contains("as far as it can") and age_and_rewinds(shown) == "299 (2)"
+  expect player.state.game.herd.leader == start
+  expect player.state.game.herd.followers == [start, start, start]
+}
+
+test "u turns the clock back five million years, and the map and the panel with it" {
+  var player = Player.new(seed: 14)
+  shown = player.press("{wait(20)}dddd{each("u", "U")}")
+  expect shown.contains("turns back five million years") and age_and_rewinds(shown) == "292 (2)"
+  player.expect_as_after(wait(14))
+}
+
+test "u can go back to the middle of a walk" {
+  var player = Player.new(seed: 14)
+  start = player.state.game.herd.leader
+  shown = player.press("dddd{wait(8)}u")
+  expect age_and_rewinds(shown) == "298 (2)" and ledger_line(shown, 'D').starts_with("D▸")
+  expect shown.contains("▲@")
+  expect player.state.game.herd.leader == grid.Point { ..start, x: start.x + 2 }
+  player.expect_as_after("dd")
+}
+
+test "a fourth u is refused, and r and n give all three back" {
+  var player = Player.new(seed: 14)
+  expect age_and_rewinds(player.press("{wait(60)}uuu")) == "284 (0)"
+  refused = player.press("u")
+  expect refused.contains("three times already") and age_and_rewinds(refused) == "284 (0)"
+  if each(false, true) { expect not player.press("d").contains("three times already") }
+  expect age_and_rewinds(player.press("pg\r{each("r", "n")}")) == "299 (3)"
+}
+
+test "u saves a herd that was swept ashore, and the flood warning keeps the news line" {
+  var player = Player.new(seed: 14)
+  swept = player.press("{wait(94)}wwaaaa{wait(147)}")
+  expect age_and_rewinds(swept) == "176 (3)" and ledger_line(swept, 'C').starts_with("C▸")
+  expect swept.contains("The ground sinks") and player.state.game.busy_for > 0
+
+  back = player.press("u")
+  current = copy player.state.game
+  expect age_and_rewinds(back) == "181 (2)" and back.lines()[news_row].contains(flood_warning)
+  expect current.terrain.get(current.herd.leader) is some(:bridge(_)) and current.busy_for == 0
+
+  ashore = player.press("d")
+  expect age_and_rewinds(ashore) == "180 (2)" and ledger_line(ashore, 'C').starts_with("C▸")
+}
+
+test "u can go back into a rest, which the next step first finishes" {
+  var player = Player.new(seed: 14)
+  shown = player.press("ww {wait(12)}u")
+  expect age_and_rewinds(shown) == "297 (2)" and ledger_line(shown, 'G').starts_with("G▸")
+  expect shown.contains("▲z")
+  expect age_and_rewinds(player.press("a")) == "295 (2)"
+}
+
+test "u does nothing in a pause or in the help" {
+  var player = Player.new(seed: 14)
+  expect age_and_rewinds(player.press("{wait(20)}pup?u\r")) == "289 (3)"
+}
+
+test "u does nothing once the game is over" {
+  var player = Player.new(seed: 14)
+  _ = player.press(each("ddpg", "ddpg\r", wait(periods.last_tick)))
+  before = copy player.state
+  _ = player.press("u")
+  expect player.state == before
+}
+
+// Each of these ticks has had its timer run out before.
+test "the clock runs on by itself after u" {
+  (before, tick) = each((700ms, 0), (7200ms, 4))
+  var player = Player.new(seed: 14)
+  player.idle(before)
+  _ = player.press("u")
+  player.idle(450ms)
+  expect player.state.game.tick == tick
+  player.idle(700ms)
+  expect player.state.game.tick == tick + 2
 }
