@@ -312,7 +312,7 @@ test "the geologist comes by itself when time runs out" {
 test "any keys at any size lead to a score" {
   seed = each(0..6)
   var player = Player.new(seed), rng = random.new(seed)
-  keys = "wwwaaasssddd    t.p?\t\rx".char_list()
+  keys = "wwwaaasssddd    tu.p?\t\rx".char_list()
   while player.state.stage is not :over(_) {
     if rng.below(100) == 0 {
       player.session.resize((rng.below(200), rng.below(60)))
@@ -618,4 +618,16 @@ test "the clock runs on by itself after u" {
   expect player.state.game.tick == tick
   player.idle(700ms)
   expect player.state.game.tick == tick + 2
+}
+
+test "on a sinking strip, the flood warning keeps the news line when u is refused" {
+  var player = Player.new(seed: 14)
+  shown = player.press("{wait(124)}uuuwwaaaa{wait(140)}u")
+  expect player.state.game.news == :no_rewinds_left and shown.contains(flood_warning)
+}
+
+test "u neither costs nor earns points" {
+  var player = Player.new()
+  expect player.finish("ss s {each("", "u", "uuu")}").contains("The geologist")
+  expect player.press("\r").contains("2 of 20 coasts rejoined, 18 with no match.")
 }
