@@ -52,6 +52,7 @@ pub fn draw(edit frame: Frame, seed: Int, page: HelpPage) {
     :talents => {
       draw_talents(edit frame)
       draw_crowded_coast(edit frame)
+      draw_rewind(edit frame)
     }
   }
 }
@@ -138,9 +139,14 @@ fn draw_crowded_coast(edit frame: Frame) {
   write(edit frame, 17, "count the five periods instead, oldest first and each in its own color:")
   write(edit frame, 18, "· for none, a digit for one to nine, and + for ten or more.")
 
-  frame.put(margin + 4, 20, "A ", palette.ink())
+  frame.put(margin + 4, 19, "A ", palette.ink())
   panel.draw_beds(edit frame, List.filled(4, Period.permian) + List.filled(2, Period.jurassic), 0)
   frame.append("  Four Permian beds, and two Jurassic ones.", palette.ink(palette.sand))
+}
+
+fn draw_rewind(edit frame: Frame) {
+  write(edit frame, 21, "Press u to turn the clock back five million years, three times in a game.")
+  write(edit frame, 22, "The herd goes back too, but beds stay, and no talent is given back.")
 }
 
 fn write(edit frame: Frame, row: Int, text: Str) { frame.put(margin, row, text, palette.ink()) }

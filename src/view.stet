@@ -114,7 +114,12 @@ fn draw(state: App) -> Frame {
   match state.stage {
     :reading(page) => {
       help.draw(edit frame, state.seed, page)
-      turn = if page is :basics { "next page: talents and crowded coasts" } else { "first page" }
+      turn = if page is :basics {
+        "next page: talents, crowded coasts and going back"
+      } else {
+        "first page"
+      }
+
       draw_keys(edit frame, [("enter", "play"), ("tab", turn), ("q", "quit")])
     }
     :playing => {

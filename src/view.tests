@@ -489,14 +489,14 @@ test "each t that wasn't refused counts, even if its talent was left to run out"
 test "Tab turns the help's pages, Enter plays from either, and ? opens the first" {
   var player = Player.new()
   first = player.press("?")
-  expect first.contains("tab next page: talents and crowded coasts")
+  expect first.contains("tab next page: talents, crowded coasts and going back  q quit")
   expect player.press("\t").contains("enter play  tab first page")
   if each(false, true) { expect player.press("\t") == first }
   expect player.press("\r").contains("leave a bed")
   expect player.press("?") == first
 }
 
-test "the help's second page explains the five talents, and a crowded coast" {
+test "the help's second page explains the five talents, a crowded coast and u" {
   var player = Player.new()
   shown = player.press("?\t")
   for words in [
@@ -506,6 +506,7 @@ test "the help's second page explains the five talents, and a crowded coast" {
     "Hornfaces go home",
     "Domeshells float",
     "4·2··  Four Permian beds, and two Jurassic ones.",
+    "Press u to turn the clock back five million years, three times in a game.",
   ] {
     expect shown.contains(words)
   }

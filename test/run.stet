@@ -33,6 +33,8 @@ fn main() {
   wait_for(terminal, edit screen, "leaves a bed")
   terminal.add("t".bytes)
   wait_for(terminal, edit screen, "free steps: 10")
+  terminal.add("..u".bytes)
+  wait_for(terminal, edit screen, "u back (2)")
   terminal.add("pg\r".bytes)
   wait_for(terminal, edit screen, "0 of 20 coasts rejoined")
   wait_for(terminal, edit screen, "Talents used: 1")
