@@ -75,7 +75,14 @@ pub type Game {
   // A herd that can't move is never on ground that will sink.
   claim if @busy_for > 0 { @terrain.get(@herd.leader) is not some(:bridge(_)) }
 
-  // The clock goes back only by using up a rewind.
+  // Any tick that the clock can go back to was as safe for the herd as this one.
+  claim @past.size == @tick
+  claim every tick in 0..@tick {
+    if @earth.terrain(tick) returns terrain { @past[tick].is_safe_on(terrain) }
+  }
+
+  // The clock goes back only by using up a rewind, and none is ever given back.
+  claim every method { @rewinds_left <= old @rewinds_left }
   claim every method { @tick >= old @tick or @rewinds_left < old @rewinds_left }
 
   // A talent that has been used only ever runs down, whatever the clock does.
@@ -89,6 +96,8 @@ pub type Game {
   claim every period: Period { suits(@talents[Int(period)], period) }
 
 pub fn Game.new(seed: Int) -> Game {
+  claim result.rewinds_left == 3
+
   earth = World.new(seed)
   terrain = earth.terrain(0)
   start = grid.middle_of(earth.map.plates.flat_map(plate => plate.spots))
@@ -138,8 +147,17 @@ pub fn Game.act(edit self, action: Action) {
     }
   }
 
+  // No action goes back, uses up a rewind or changes the past, to which the present is added.
+  claim @tick >= old @tick and @rewinds_left == old @rewinds_left
+  claim @remembers(old self)
+
   if action is not :wait {
-    while @busy_for > 0 and not @is_over() { @pass_tick(@herd) }
+    while @busy_for > 0 and not @is_over() {
+      invariant @remembers(old self)
+      invariant @tick > old @tick or (@herd == old @herd and @busy_for == old @busy_for)
+
+      @pass_tick(@herd)
+    }
   }
 
   if @is_over() { return }
@@ -246,6 +264,7 @@ fn Game.leave_bed(edit self) -> Bool {
 // `stood` is the herd as it was before the step, if any, that takes this tick.
 fn Game.pass_tick(edit self, take stood: Herd) {
   require @tick < last_tick
+  proved require stood.is_dry(@terrain) and (@busy_for == 0 or stood == @herd)
 
   // The leader keeps its spot on a plate, and its island. A bridge costs it no time until it sinks.
   claim match (old @terrain).get(old @herd.leader) {
@@ -255,6 +274,9 @@ fn Game.pass_tick(edit self, take stood: Herd) {
 
   // Time does nothing to a talent, except to bring the next period's into play.
   claim @tick == old @tick + 1 and @talents == old @talents
+
+  // The tick that ends is added to the past.
+  claim @past == old @past + [Stance { herd: stood, busy_for: old @busy_for }]
 
   @past.push(Stance { herd: stood, busy_for: @busy_for })
   @tick += 1

@@ -9,7 +9,11 @@ const ticks_after_journey = 10
 pub type Talent = unused | free_steps(Size) | ready_to_wade | used
 
 // The one talent that's in play, which is this period's.
-pub fn Game.talent(self) -> Talent { @talents[Int(@period())] }
+pub fn Game.talent(self) -> Talent {
+  claim suits(result, @period())
+
+  @talents[Int(@period())]
+}
 
 pub fn Game.talents_used(self) -> Size { @talents.count(talent => talent is not :unused) }
 
@@ -180,6 +184,7 @@ spec fn Game.is_same_but_for_news(self, before: Game) -> Bool {
     and @record.beds == before.record.beds
     and @busy_for == before.busy_for
     and @talents == before.talents
+    and @rewinds_left == before.rewinds_left
 }
 
 // If the leader's tile had room for a bed, then none of the herd's has any now.
