@@ -16,6 +16,7 @@ It needs a UTF-8 terminal of at least 80 by 24.
 | arrows, WASD or HJKL | walk a tile, which takes half a million years |
 | space | leave a bed, which takes three million |
 | `t` | use this shape's talent |
+| `u` | turn the clock back five million years, three times in a game |
 | `.` | wait half a million |
 | `?` | show the help, where Tab turns the page |
 | `p`, `q` or Esc | pause, after which `q` quits and `g` skips to the geologist |
@@ -52,12 +53,27 @@ resting herd first finishes its rest, and gets the talent of the period that it'
 shows what's left of the talent, which is lost when the period ends. The geologist's panel counts
 the talents that you used, but they neither cost nor earn points.
 
+## Going back
+`u` turns the clock back five million years, or to the start of the game if that's nearer, and play
+goes on from there. The continents, bridges and islands are where they were then. So is the herd,
+with its followers, the way that it faced and what was left of any rest. It works at once, even
+during a rest, and a second press goes further back.
+
+Beds and talents don't go back. Every bed stays where it is, with the period that it had. What
+you've used of a talent stays used, and what you haven't is there again if you go back into its
+period.
+
+You can go back three times in a game, and the row of keys shows how many are left. That neither
+costs nor earns points. At the very start `u` is refused, and isn't counted. It does nothing in the
+help, in a pause or once the game is over.
+
 ## What's proved
 These hold in every world, for any play. A proof says nothing about a call that panics or never ends.
 
 **Beds**
-- No move and no passing of time changes a bed's plate, spot or period, or removes it. The ground
-  under it is always just where its plate has drifted. Drawing it there is only tested.
+- No move, no passing of time and no going back changes a bed's plate, spot or period, or removes
+  it. The ground under it is always just where its plate has drifted. Drawing it there is only
+  tested.
 - A bed is left only by that action or by a dig, and is of the current period. There's one under the
   leader, and only a dig leaves more, under followers. While there's time, a continent refuses an
   ordinary bed only where it has one already.
@@ -85,8 +101,8 @@ These hold in every world, for any play. A proof says nothing about a call that 
   keeps its spot on a drifting plate, or stays aboard its island.
 
 **Talents**
-- Each period brings one talent, which only that action sets off, at most once. Free steps exist
-  only in the Permian, and a herd is ready to wade only in the Jurassic.
+- Each period brings one talent, which only that action sets off, at most once, even if the period
+  comes twice. A herd has free steps only in the Permian, and is ready to wade only in the Jurassic.
 - Once any rest is over, a refused talent changes nothing but the news.
 - Basking gives ten free steps, and each step uses one. Without one, a step on dry ground takes half
   a million years. A step into the sea changes nothing but the news, unless the herd is ready to wade.
@@ -95,6 +111,19 @@ These hold in every world, for any play. A proof says nothing about a call that 
 - The shore that's found for a wade is the first dry tile straight ahead, whenever at most six tiles
   of sea lie between, and there's none otherwise. Moving the herd there, and using up the wade, are
   only tested.
+
+**Going back**
+- A game begins with three chances to go back. The clock goes back only by using one up, and none is
+  given back or used up by another action.
+- At any age, however it was reached, the ground is what the world has at that age, and the world
+  never changes.
+- The clock goes back five million years, or to the start. The herd and its rest are then as they
+  were recorded for that age, and no bed or talent changes.
+- Each action records how the herd stood at the age that it leaves, and changes no earlier record.
+  What's recorded for the later ages of an action that first finishes a rest is only tested.
+- It's refused just at the start, at the end or with no chance left, and then only the news can
+  change. That the key works only during play, and that `r` and `n` give all three back, are only
+  tested.
 
 **Worlds**
 - There are six continents and ten rifts, and no two continents ever overlap.
@@ -121,7 +150,7 @@ and says so on the last row.
   allow 20.
 - The screens, including beds that drift with their plates, the herd's shape in each period, and the
   warning that its strip is about to sink.
-- Six random games without `t` play out just as they did before there were talents.
+- Six random games without `t` or `u` play out just as they did before there were those keys.
 - Each of the 26 letters does the same, capital or small, on every screen.
 - What each action costs, how the followers trail, the keys, and the reassembled map.
 - The terminal is put back after `q`, Ctrl-C, a signal to stop or the end of the input, and when
