@@ -72,6 +72,8 @@ fn Game.dig(edit self) {
   if not @leave_bed() { return }
   for at, tile in @herd.followers {
     invariant beds_before < @record.beds.size <= beds_before + 1 + at
+
+    // Each bed so far is under the herd, and no follower so far has room for another.
     invariant @stands_on_beds_from(beds_before)
     invariant every done in @herd.followers[..at] { not @has_room_for_bed(done) }
 
