@@ -68,75 +68,78 @@ costs nor earns points. At the very start `u` is refused, and isn't counted. It 
 help, in a pause or once the game is over.
 
 ## What's proved
-These hold in every world, for any play. A proof says nothing about a call that panics or never ends.
+These hold in every world, for any play, unless the game panics or hangs. The proofs cover the rules,
+and not the keys or the screen. That each key sets off the right action, and that the map, the ledger
+and the score are drawn as they should be, are only tested.
 
 **Beds**
 - No move, no passing of time and no going back changes a bed's plate, spot or period, or removes
-  it. The ground under it is always just where its plate has drifted. Drawing it there is only
-  tested.
-- A bed is left only by that action or by a dig, and is of the current period. There's one under the
-  leader, and only a dig leaves more, under followers. While there's time, a continent refuses an
-  ordinary bed only where it has one already.
+  it. The ground under it is always just where its plate has drifted.
+- A bed appears only when you leave one or dig, and is of the period that you're in. It goes under
+  the leader, and only a dig leaves more, under followers.
+- Until time runs out, you can leave a bed on any tile of a continent that has none.
 
 **The geologist**
-- The counts are exactly the game's beds, by coast and period. Which spots make up a coast is only
-  tested.
-- The joins depend on nothing but the list of counts. That its order makes no difference is only
-  tested.
-- A join is between two coasts that have beds of the same period. Any rival is a worse match, or has
-  a still better partner. If two coasts have the same counts, no third is joined to either.
+- The geologist is told exactly how many beds of each period each coast has. Which tiles make up a
+  coast is only tested.
+- The joins depend on nothing but those counts. That the order of the coasts makes no difference is
+  only tested.
+- Two coasts are joined only if they have beds of the same period. Any other coast is a worse match
+  for them, or has a still better partner. If two coasts have the same counts, no third is joined to
+  either.
 - No clear match is left unjoined.
-- The score is the number of coasts that are joined to the other side of their own rift. While the
-  geologist works, it counts just those among the joins shown so far. Printing it is only tested.
+- The final score is the number of coasts that are joined to the other side of their own rift. While
+  the geologist works, the score never counts a wrong join. That it keeps step with the joins on the
+  screen is only tested.
 
 **The ledger**
-- A coast's five columns tell exactly how many beds of each period it has, up to nine of each, even
-  without their colors. Drawing them on their rift's line, and in those colors, is only tested.
+- A coast's marks or digits tell exactly how many beds of each period it has, up to nine of each,
+  even without their colors. That they all fit in its five columns is only tested.
 
 **The herd**
 - Neither the leader nor a follower is ever on a sea tile.
-- If the leader's ground sinks, it's put on the nearest continent or island. It's never on a bridge
-  while it has to stand still.
-- A strip of bridge never drops the leader in the sea before that strip's time. As time passes, it
-  keeps its spot on a drifting plate, or stays aboard its island.
+- If the ground sinks under the leader, the leader is put on the nearest continent or island. It
+  never has to rest on a bridge.
+- A strip of bridge never drops the leader in the sea before it's due to sink.
+- As time passes, the leader keeps its spot on a drifting continent, or stays aboard its island.
 
 **Talents**
-- Each period brings one talent, which only that action sets off, at most once, even if the period
-  comes twice. A herd has free steps only in the Permian, and is ready to wade only in the Jurassic.
+- A talent is set off only when you ask for it, and at most once, even if its period comes twice.
+  That a game begins with all five unused is only tested.
+- A herd has free steps only in the Permian, and is ready to wade only in the Jurassic.
 - Once any rest is over, a refused talent changes nothing but the news.
 - Basking gives ten free steps, and each step uses one. Without one, a step on dry ground takes half
-  a million years. A step into the sea changes nothing but the news, unless the herd is ready to wade.
-- Digging, going home and floating do what the table says, and are refused just where it says. Which
-  coast a tile is on, and that a rest then runs its full length, are only tested.
-- The shore that's found for a wade is the first dry tile straight ahead, whenever at most six tiles
-  of sea lie between, and there's none otherwise. Moving the herd there, and using up the wade, are
-  only tested.
+  a million years. That the step moves the herd a tile is only tested.
+- A step into the sea changes nothing but the news, unless the herd is ready to wade.
+- Digging, going home and floating do what the table says, and are refused just where it says. That
+  the rest afterwards runs its full length is only tested.
+- A wade aims for the first dry tile straight ahead, and finds it just when at most six tiles of sea
+  lie between. Moving the herd there, and using up the wade, are only tested.
 
 **Going back**
 - A game begins with three chances to go back. The clock goes back only by using one up, and none is
   given back or used up by another action.
 - At any age, however it was reached, the ground is what the world has at that age, and the world
   never changes.
-- The clock goes back five million years, or to the start. The herd and its rest are then as they
-  were recorded for that age, and no bed or talent changes.
-- Each action records how the herd stood at the age that it leaves, and changes no earlier record.
-  What's recorded for the later ages of an action that first finishes a rest is only tested.
-- It's refused just at the start, at the end or with no chance left, and then only the news can
-  change. That the key works only during play, and that `r` and `n` give all three back, are only
-  tested.
+- The clock goes back five million years, or to the start, and no bed or talent changes.
+- The herd and its rest are then as they last were at that age. If a key skipped that age by
+  finishing a rest, this is only tested.
+- Going back is refused just at the start, at the end or with no chance left, and then only the news
+  can change. That `r` and `n` give all three chances back is only tested.
 
 **Worlds**
 - There are six continents and ten rifts, and no two continents ever overlap.
-- At every tick until its bridge sinks, a rift has a dry walk from one of its continents to the
-  other, over no third one. A herd that sets out too late may still not get across.
-- Each bridge is due to sink after the Permian, and by the end of the Cretaceous. That the sea then
-  takes it is only tested.
+- Until its bridge is gone, a rift always has a dry walk from one of its continents to the other,
+  over no third one. A herd that sets out too late may still not get across.
+- The last strip of each bridge is due to sink after the Permian, and by the end of the Cretaceous.
+  Other strips may sink even in the Permian. That the sea takes each one on time is only tested.
 - The rifts that get islands link all six continents. Once afloat, an island rests a step from each
-  shore every 18 million years. No continent, bridge or other island ever covers it.
+  shore every 18 million years, and no continent, bridge or other island ever covers it. That it
+  appears when its bridge is gone is only tested.
 
-The last three hold because the generator checks each draft of a world for blocked or late bridges
-and for too few islands with a clear course, and draws again if it finds any. It's proved that those
-checks are enough. That a draft always passes in the end is only tested.
+The last three hold because the game checks each new world, and draws it again if a bridge is blocked
+or sinks too late, or if too few islands have a clear course. It's proved that those checks are
+enough. That a world always passes in the end is only tested.
 
 ## What's checked at run time
 The herd starts on land, no ground leaves the map, an island has water to float in, and a floating
