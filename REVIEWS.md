@@ -48,3 +48,43 @@ These follow the rules as they're written, but could hurt a player.
   a rest, over a period's start and while the terminal is too small. Also a game left alone (277
   seconds), 20,000 random keys with odd bytes among them, and odd `--world` options.
 - The terminal comes back after `q`, Ctrl-C, SIGTERM, SIGHUP, SIGINT and SIGQUIT.
+
+## 2027-01-08, a second look at the same code
+This looked where the review above didn't, and writes keys in the same way. That review's bug stands.
+
+### Bugs
+**1. On a terminal with 256 colors, one continent is just the color of the sea around it.**
+- Input: `env -u COLORTERM TERM=xterm-256color tmp/main --world 14`, Enter, wait 200, and `p`. Look
+  at the northeast continent, which has coasts B, D and I.
+- Right answer: its shore can be seen, as it can in full color, and even with only 16 colors. The
+  game is about telling land from sea, and README.md asks only for UTF-8 and 80 by 24.
+- What it did: all 22 of its unlettered tiles have background color 23, and so do all 103 tiles of
+  sea that lie beside land. It looks like a patch of shallow water with faint specks in it, edged on
+  two sides by lettered tiles. The same happens in worlds 0, 2 and 777, and with `tmux-256color`.
+- Only the picture is wrong, so this is a small bug.
+
+### For the owner to decide
+These follow the rules as they're written, but could hurt a player.
+- **A doubled `t` late in a period spends the next period's talent too.** After `ww_ss`, wait 450 and
+  `tt`, the herd has gone home and floated as well. Earlier in the period, the second `t` is refused.
+- **A `q` that's meant to pause quits, if time has just run out.** After `ww_`, wait 549, a second's
+  delay and `q`, the program ends before the final score is shown.
+- **Closing the help ends a pause.** After Esc, `?` and Esc, the clock is running.
+- **Only color says which side of a rift is which in the ledger.** With 256 colors, all the sides are
+  nearly the same gray, and the two sides of rifts D, E, H and I are exactly the same.
+- **An arrow does nothing while Shift is held,** though capital WASD walks.
+
+### What else was tried, with nothing found
+- 40 random games in the built program, with the ledger read off the screen 1,312 times. Its signs
+  and the last line's counts always agreed with a geologist written afresh in Python. Of those games,
+  32 ended with a wrong join.
+- Every dry tile at every age in worlds 20000 to 20499. No strip drops the herd early, and a herd
+  with four million years or more left on its strip can always walk to safety. Strips sink as early
+  as 270 million years ago. A rift can often still be crossed by its neighbors' bridges when the news
+  says that the sea has closed over it, which does no harm.
+- Reassembly after each of ten right joins, in 60 orders in each of worlds 3000 to 8999. No land
+  piled up or left the map. Of 60,000 mixes of right and wrong joins in 1,000 more worlds, none
+  panicked or took half a second to plan.
+- Ctrl-Z and `fg` (the clock waits), keys held down (it keeps running), pasted text, function keys,
+  Ctrl and Alt, input or output that isn't a terminal, sizes from 0 by 0 to 500 by 200, 16 colors,
+  and `NO_COLOR`.
