@@ -575,7 +575,7 @@ test "a fourth u is refused, and r and n give all three back" {
 
 test "u saves a herd that was swept ashore, and the flood warning keeps the news line" {
   var player = Player.new(seed: 14)
-  swept = player.press("{wait(94)}wwaaaa{wait(147)}")
+  swept = player.press(let_the_ground_sink)
   expect age_and_rewinds(swept) == "176 (3)" and ledger_line(swept, 'C').starts_with("C▸")
   expect swept.contains("The ground sinks") and player.state.game.busy_for > 0
 
@@ -631,4 +631,27 @@ test "u neither costs nor earns points" {
   var player = Player.new()
   expect player.finish("ss s {each("", "u", "uuu")}").contains("The geologist")
   expect player.press("\r").contains("2 of 20 coasts rejoined, 18 with no match.")
+}
+
+// In world 14, these keys leave the herd on a strip until it sinks, 176 million years ago.
+const let_the_ground_sink: Text = "{wait(94)}wwaaaa{wait(147)}"
+
+test "a herd that's left alone for a moment after a sinking can still be saved" {
+  var player = Player.new(seed: 14)
+  _ = player.press(let_the_ground_sink)
+  player.idle(1700ms)
+  expect age_and_rewinds(player.look()) == "174 (3)" and player.look().contains("zΓ")
+
+  back = player.press("u")
+  expect age_and_rewinds(back) == "179 (2)" and back.contains(flood_warning)
+}
+
+test "a bed's rest takes three seconds, unless a step finishes it" {
+  var patient = Player.new(seed: 14), hasty = Player.new(seed: 14)
+  _ = patient.press("ww ")
+  patient.idle(1200ms)
+  expect patient.look().contains("297 million") and patient.look().contains("▲z")
+  patient.idle(2s)
+  expect patient.look().contains("295 million") and patient.look().contains("▲@")
+  expect hasty.press("ww s").contains("295 million")
 }
