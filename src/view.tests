@@ -655,3 +655,19 @@ test "a bed's rest takes three seconds, unless a step finishes it" {
   expect patient.look().contains("295 million") and patient.look().contains("▲@")
   expect hasty.press("ww s").contains("295 million")
 }
+
+test "whatever the herd is doing, a second left alone is a million years" {
+  // A bed, a dig, a sinking, going home and a float each begin a rest. Random play follows.
+  opening = each(" ", "{wait(94)}t", let_the_ground_sink, " d{wait(301)}t", "ww{wait(464)}t")
+  var player = Player.new(seed: 14), rng = random.new(opening.size)
+  _ = player.press(opening)
+  expect player.state.game.busy_for > 0
+
+  keys = "wasd  ttu.".char_list()
+  for second in 0..40 {
+    if second > 5 { _ = player.press("{keys[rng.below(keys.size)]}") }
+    before = player.state.game.tick
+    player.idle(1s)
+    expect player.state.game.tick == min(before + 2, periods.last_tick)
+  }
+}
