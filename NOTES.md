@@ -22,7 +22,7 @@
 16. If I never press `u`, going back makes no difference to any world, cost, join or score.
 
 ## Other rules
-- A game runs from 299 to 23 million years ago, over five periods. Left alone, a million years pass each second.
+- A game runs from 299 to 23 million years ago, over five periods. Left alone, a million years pass each second, in every kind of rest too.
 - A world has six continents and ten rifts, and its number settles all of its history.
 - A tile holds one bed. A bed can be left inland, where it counts for nothing, but not on a bridge or an island.
 - A bed belongs to the period in which it was begun. A step, bed or talent that's asked for while the herd rests first finishes the rest. `u` never does, even if it's refused.

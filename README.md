@@ -23,6 +23,9 @@ It needs a UTF-8 terminal of at least 80 by 24.
 
 A capital does just what its small letter does, so Caps Lock makes no difference.
 
+Left alone, a million years pass each second, even while the herd rests. A step, a bed or `t`
+finishes a rest at once.
+
 ## How to score
 The lettered tiles are coasts: the two rows of A are the two sides of rift A. The geologist doesn't
 see the letters or the map, only how many beds of each period a coast has. Two coasts match by the

@@ -18,9 +18,8 @@ const panel_column = map_view.width + 1
 const news_row = 22
 const keys_row = 23
 
-// How long a tick lasts if the player does nothing. A pause for a bed passes faster.
+// How long a tick lasts if the player does nothing.
 const idle_tick = 500ms
-const busy_tick = 130ms
 
 const ending_beat = 90ms
 
@@ -88,8 +87,7 @@ fn play(edit state: App) {
   if is_any_pressed([:char('p'), :char('q'), :escape]) { state.stage = :paused }
 
   // The timer is named after the tick, so it starts again when a step has used that tick up.
-  delay = if state.game.busy_for > 0 { busy_tick } else { idle_tick }
-  if ui.after("tick {state.game.tick} {delay}", delay) { state.act(:wait) }
+  if ui.after("tick {state.game.tick}", idle_tick) { state.act(:wait) }
 }
 
 fn pause(edit state: App) {

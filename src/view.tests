@@ -51,7 +51,7 @@ test "a million years go by each second, and a step isn't charged twice" {
 test "the herd rests to leave a bed, which then shows on the map" {
   var player = Player.new()
   expect player.press(" ").contains("▲z")
-  player.idle(1s)
+  player.idle(3s)
   expect player.look().contains("▲@")
   expect player.press("wwww").contains("▲ ")
 }
@@ -644,6 +644,7 @@ test "a herd that's left alone for a moment after a sinking can still be saved" 
 
   back = player.press("u")
   expect age_and_rewinds(back) == "179 (2)" and back.contains(flood_warning)
+  expect player.state.game.terrain.get(player.state.game.herd.leader) is some(:bridge(_))
 }
 
 test "a bed's rest takes three seconds, unless a step finishes it" {
