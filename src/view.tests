@@ -672,3 +672,21 @@ test "whatever the herd is doing, a second left alone is a million years" {
     expect player.state.game.tick == min(before + 2, periods.last_tick)
   }
 }
+
+test "one u saves a herd even after a step or a wait that came too late" {
+  var player = Player.new(seed: 14)
+  back = player.press("{let_the_ground_sink}{each("d", wait(10), wait(19))}u")
+  expect age_and_rewinds(back) == "181 (2)" and back.contains(flood_warning)
+  expect player.state.game.busy_for == 0
+  player.expect_as_after("{wait(94)}wwaaaa{wait(137)}")
+}
+
+test "just before and just after the struggle ashore, u goes back only five million years" {
+  var early = Player.new(seed: 14), late = Player.new(seed: 14)
+  on_strip = early.press("{let_the_ground_sink}{wait(7)}u")
+  expect age_and_rewinds(on_strip) == "177 (2)" and on_strip.contains(flood_warning)
+
+  ashore = late.press("{let_the_ground_sink}{wait(20)}u")
+  expect age_and_rewinds(ashore) == "171 (2)" and ledger_line(ashore, 'C').starts_with("C▸")
+  expect late.state.game.busy_for == 0
+}
