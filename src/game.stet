@@ -42,8 +42,9 @@ pub type News =
   | nothing_to_rewind
   | no_rewinds_left
 
-// `busy_for` is how many more ticks the herd has to stand still. `talents` has one for each period,
-// and `past` has an entry for each tick before this one.
+// `busy_for` is how many more ticks the herd has to stand still. If that's because it's struggling
+// ashore, `sank_at` is when the ground sank. `talents` has one for each period, and `past` has an
+// entry for each tick before this one.
 pub type Game {
   pub readonly earth: Frozen<World>,
   pub readonly tick: Tick = 0,
@@ -51,6 +52,7 @@ pub type Game {
   pub readonly herd: Herd,
   pub readonly record: Record,
   pub readonly busy_for: Size = 0,
+  sank_at: Tick? = none,
   talents: [Talent; 5] = [:unused; 5],
   past: List<Stance> = [],
   pub readonly rewinds_left: Size = rewinds_per_game,
@@ -79,6 +81,12 @@ pub type Game {
   claim @past.size == @tick
   claim every tick in 0..@tick {
     if @earth.terrain(tick) returns terrain { @past[tick].is_safe_on(terrain) }
+  }
+
+  // A struggle ashore is always a rest, and comes after its sinking.
+  claim is_struggle_sound(@sank_at, @tick, @busy_for)
+  claim every tick in 0..@tick {
+    is_struggle_sound(@past[tick].sank_at, tick, @past[tick].busy_for)
   }
 
   // The clock goes back only by using up a rewind, and none is ever given back.
@@ -154,7 +162,8 @@ pub fn Game.act(edit self, action: Action) {
   if action is not :wait {
     while @busy_for > 0 and not @is_over() {
       invariant @remembers(old self)
-      invariant @tick > old @tick or (@herd == old @herd and @busy_for == old @busy_for)
+      invariant @tick > old @tick
+        or (@herd == old @herd and @busy_for == old @busy_for and @sank_at == old @sank_at)
 
       @pass_tick(@herd)
     }
@@ -275,17 +284,31 @@ fn Game.pass_tick(edit self, take stood: Herd) {
   // Time does nothing to a talent, except to bring the next period's into play.
   claim @tick == old @tick + 1 and @talents == old @talents
 
-  // The tick that ends is added to the past.
-  claim @past == old @past + [Stance { herd: stood, busy_for: old @busy_for }]
+  // The herd is struggling ashore from when the sea takes its ground until its rest is over.
+  claim if @earth.carry(old @terrain, (old @herd).leader, @tick) returns tile {
+    if @terrain.get(tile) is none {
+      @sank_at == @tick
+    } else if old @busy_for > 1 {
+      @sank_at == old @sank_at
+    } else {
+      @sank_at is none
+    }
+  }
 
-  @past.push(Stance { herd: stood, busy_for: @busy_for })
+  // The tick that ends is added to the past.
+  claim @past
+    == old @past + [Stance { herd: stood, busy_for: old @busy_for, sank_at: old @sank_at }]
+
+  @past.push(Stance { herd: stood, busy_for: @busy_for, sank_at: @sank_at })
   @tick += 1
   if @busy_for > 0 { @busy_for -= 1 }
+  if @busy_for == 0 { @sank_at = none }
   if news_at(@earth.value, @tick) is some(news) { @news = news }
 
   after = @earth.terrain(@tick)
   if after.get(@earth.carry(@terrain, @herd.leader, @tick)) is none {
     @busy_for = ticks_to_get_ashore
+    @sank_at = @tick
     @news = :swept_ashore
   }
 

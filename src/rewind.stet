@@ -5,7 +5,7 @@ const rewinds_per_game = 3
 const ticks_per_rewind = 5 * periods.ticks_per_million_years
 
 // How the herd last stood at some tick. The world needs no record, since its seed settles it.
-data Stance { herd: Herd, busy_for: Size }
+data Stance { herd: Herd, busy_for: Size, sank_at: Tick? }
 
 // Only the clock, the ground and the herd go back. A bed is forever, and a talent comes just once.
 pub fn Game.rewind(edit self) {
@@ -18,6 +18,9 @@ pub fn Game.rewind(edit self) {
   } else {
     @is_same_but_for_news(old self)
   }
+
+  // A chance is never used up only to leave the herd struggling ashore.
+  claim @sank_at is none or @rewinds_left == old @rewinds_left
 
   if @is_over() { return }
   if @rewinds_left == 0 {
@@ -35,6 +38,7 @@ pub fn Game.rewind(edit self) {
   @terrain = @earth.terrain(@tick)
   @herd = @past[@tick].herd
   @busy_for = @past[@tick].busy_for
+  @sank_at = @past[@tick].sank_at
   @past.truncate(@tick)
   @rewinds_left -= 1
   @news = if ticks == ticks_per_rewind { :rewound } else { :rewound_to_start }
@@ -46,8 +50,12 @@ spec fn Stance.is_safe_on(self, terrain: Terrain) -> Bool {
   @herd.is_dry(terrain) and (@busy_for == 0 or terrain.get(@herd.leader) is not some(:bridge(_)))
 }
 
+spec fn is_struggle_sound(sank_at: Tick?, tick: Int, busy_for: Int) -> Bool {
+  if sank_at is some(sank) { sank <= tick and busy_for > 0 } else { true }
+}
+
 spec fn Game.stands_as(self, stance: Stance) -> Bool {
-  @herd == stance.herd and @busy_for == stance.busy_for
+  @herd == stance.herd and @busy_for == stance.busy_for and @sank_at == stance.sank_at
 }
 
 // The past is all that it was before, and then how the herd stood, if that tick has ended.

@@ -172,3 +172,40 @@ test "a second u goes through the game as it now stands, and not the years that 
   game.rewind()
   expect game.tick == 22 and game.herd == then.herd
 }
+
+// The herd is put on every strip that's about to sink, so some sinkings come close together.
+test "at any tick of a game full of sinkings, u goes back past just the struggles that it lands in" {
+  set_time_limit(120s)
+  var most_struggles = 0
+  for seed in 0..4 {
+    var game = Game.new(seed), rng = random.new(seed)
+    var copies = List<Game>(), sinkings = List<Int>()
+    while game.tick < 500 {
+      if game.busy_for == 0 {
+        doomed = world.Ground.bridge(game.tick + 1)
+        if grid.all_points().any(tile => game.terrain.get(tile) == doomed) {
+          game.put_herd_on(ground => ground == doomed)
+        } else if rng.below(6) == 0 {
+          game.act(if rng.below(2) == 0 { :leave_bed } else { :use_talent })
+        }
+      }
+
+      copies.push(game)
+      game.act(:wait)
+      if game.busy_for == 10 { sinkings.push(game.tick) }
+
+      var tick = max(game.tick - 10, 0), struggles = 0
+      for sank in sinkings.reversed() {
+        if sank <= tick < sank + 10 { (tick, struggles) = (sank - 10, struggles + 1) }
+      }
+
+      var back = copy game
+      back.rewind()
+      expect back.tick == tick and back.rewinds_left == 2
+      expect back.herd == copies[tick].herd and back.busy_for == copies[tick].busy_for
+      most_struggles = max(most_struggles, struggles)
+    }
+  }
+
+  expect most_struggles >= 3
+}

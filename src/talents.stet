@@ -185,6 +185,7 @@ spec fn Game.is_same_but_for_news(self, before: Game) -> Bool {
     and @herd == before.herd
     and @record.beds == before.record.beds
     and @busy_for == before.busy_for
+    and @sank_at == before.sank_at
     and @talents == before.talents
     and @rewinds_left == before.rewinds_left
 }
