@@ -20,6 +20,7 @@
 14. I can turn the clock back at most three times in a game.
 15. Going back never changes a world's history: at any age, its continents, bridges and islands are where they always are at that age.
 16. If I never press `u`, going back makes no difference to any world, cost, join or score.
+17. `u` never leaves my herd still struggling ashore, unless it's refused.
 
 ## Other rules
 - A game runs from 299 to 23 million years ago, over five periods. Left alone, a million years pass each second, in every kind of rest too.

@@ -62,6 +62,9 @@ goes on from there. The continents, bridges and islands are where they were then
 with its followers, the way that it faced and what was left of any rest. It works at once, even
 during a rest, and a second press goes further back.
 
+If that would land in the rest that follows a sinking, it goes on back to five million years before
+that sinking, and so again if that's in another such rest. All of that counts as going back once.
+
 Beds and talents don't go back. Every bed stays where it is, with the period that it had. What
 you've used of a talent stays used, and what you haven't is there again if you go back into its
 period.
@@ -124,7 +127,10 @@ and the score are drawn as they should be, are only tested.
   given back or used up by another action.
 - At any age, however it was reached, the ground is what the world has at that age, and the world
   never changes.
-- The clock goes back five million years, or to the start, and no bed or talent changes.
+- Going back never leaves the herd struggling ashore, and changes no bed or talent.
+- The clock goes back five million years, or to the start. If the herd was then struggling ashore,
+  it goes to five million years before that sinking, and further only if that's in another such
+  rest. How much further is only tested.
 - The herd and its rest are then as they last were at that age. If a key skipped that age by
   finishing a rest, this is only tested.
 - Going back is refused just at the start, at the end or with no chance left, and then only the news

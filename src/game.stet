@@ -39,6 +39,7 @@ pub type News =
   | not_on_coast
   | rewound
   | rewound_to_start
+  | rewound_past_sinking
   | nothing_to_rewind
   | no_rewinds_left
 

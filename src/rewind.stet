@@ -12,7 +12,7 @@ pub fn Game.rewind(edit self) {
   claim @record.beds == old @record.beds and @talents == old @talents
   claim @past == (old @past)[..@tick]
   claim if old @rewinds_left > 0 and 0 < old @tick < last_tick {
-    @tick == max(old @tick - 10, 0)
+    is_rewind(old @past, old @tick, @tick)
       and @rewinds_left == old @rewinds_left - 1
       and @stands_as((old @past)[@tick])
   } else {
@@ -33,25 +33,42 @@ pub fn Game.rewind(edit self) {
     return
   }
 
-  ticks = min(@tick, ticks_per_rewind)
-  @tick -= ticks
+  var tick = rewound(@tick)
+  @news = if @tick >= ticks_per_rewind { :rewound } else { :rewound_to_start }
+  while @past[tick].sank_at is some(sank) {
+    decreases tick
+
+    tick = rewound(sank)
+    @news = :rewound_past_sinking
+  }
+
+  @tick = tick
   @terrain = @earth.terrain(@tick)
   @herd = @past[@tick].herd
   @busy_for = @past[@tick].busy_for
   @sank_at = @past[@tick].sank_at
   @past.truncate(@tick)
   @rewinds_left -= 1
-  @news = if ticks == ticks_per_rewind { :rewound } else { :rewound_to_start }
 }
 
+fn rewound(tick: Tick) -> Tick { max(tick - ticks_per_rewind, 0) }
+
 // The terms that the claims use.
+
+// The clock goes back ten ticks, or else to ten before the sinking that the herd was then
+// struggling ashore from. It goes further only if that's in another struggle.
+spec fn is_rewind(past: [Stance], from: Int, to: Int) -> Bool {
+  sank = past.get(max(from - 10, 0))?.sank_at else return to == max(from - 10, 0)
+  before = max(sank - 10, 0)
+  if past.get(before)?.sank_at is none { to == before } else { to <= before }
+}
 
 spec fn Stance.is_safe_on(self, terrain: Terrain) -> Bool {
   @herd.is_dry(terrain) and (@busy_for == 0 or terrain.get(@herd.leader) is not some(:bridge(_)))
 }
 
 spec fn is_struggle_sound(sank_at: Tick?, tick: Int, busy_for: Int) -> Bool {
-  if sank_at is some(sank) { sank <= tick and busy_for > 0 } else { true }
+  if sank_at is some(sank) { 0 < sank <= tick and busy_for > 0 } else { true }
 }
 
 spec fn Game.stands_as(self, stance: Stance) -> Bool {

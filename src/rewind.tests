@@ -118,8 +118,20 @@ test "a game that's over stays over" {
   expect game == before
 }
 
-// The model keeps a whole copy of the game at each tick, and lets each rest pass a tick at a time.
-test "in random play, u brings back the ground and the herd of ten ticks ago, and nothing else" {
+// A model of u, which picks from whole copies of the game, one for each tick.
+fn copy_to_go_back_to(copies: Map<Int, Game>, from: Int) -> Game {
+  tick = max(from - 10, 0)
+  for sank in tick - 9..=tick {
+    if copies.get(sank) is some(then) and then.news == :swept_ashore and then.busy_for == 10 {
+      return copy_to_go_back_to(copies, sank)
+    }
+  }
+
+  copies.get(tick) else panic("no copy")
+}
+
+// Each rest passes a tick at a time, so that each tick has its copy.
+test "in random play, u brings back the ground and the herd as they were, and nothing else" {
   seed = each(0..12)
   var game = Game.new(seed), rng = random.new(seed), copies = Map<Int, Game>(), presses = 0
 
@@ -140,7 +152,7 @@ test "in random play, u brings back the ground and the herd of ten ticks ago, an
 
     presses += 1
     now = copy game
-    then = if presses <= 3 { copies.get(max(now.tick - 10, 0)) else panic("no copy") } else { now }
+    then = if presses <= 3 { copy_to_go_back_to(copies, now.tick) } else { now }
     game.rewind()
     expect game.tick == then.tick and game.terrain == then.terrain
     expect game.herd == then.herd and game.busy_for == then.busy_for
@@ -176,10 +188,9 @@ test "a second u goes through the game as it now stands, and not the years that 
 // The herd is put on every strip that's about to sink, so some sinkings come close together.
 test "at any tick of a game full of sinkings, u goes back past just the struggles that it lands in" {
   set_time_limit(120s)
-  var most_struggles = 0
+  var farthest = 0
   for seed in 0..4 {
-    var game = Game.new(seed), rng = random.new(seed)
-    var copies = List<Game>(), sinkings = List<Int>()
+    var game = Game.new(seed), rng = random.new(seed), copies = Map<Int, Game>()
     while game.tick < 500 {
       if game.busy_for == 0 {
         doomed = world.Ground.bridge(game.tick + 1)
@@ -190,22 +201,19 @@ test "at any tick of a game full of sinkings, u goes back past just the struggle
         }
       }
 
-      copies.push(game)
+      copies[game.tick] = game
       game.act(:wait)
-      if game.busy_for == 10 { sinkings.push(game.tick) }
 
-      var tick = max(game.tick - 10, 0), struggles = 0
-      for sank in sinkings.reversed() {
-        if sank <= tick < sank + 10 { (tick, struggles) = (sank - 10, struggles + 1) }
-      }
-
+      then = copy_to_go_back_to(copies, game.tick)
       var back = copy game
       back.rewind()
-      expect back.tick == tick and back.rewinds_left == 2
-      expect back.herd == copies[tick].herd and back.busy_for == copies[tick].busy_for
-      most_struggles = max(most_struggles, struggles)
+      expect back.tick == then.tick and back.rewinds_left == 2
+      expect back.herd == then.herd and back.busy_for == then.busy_for
+      expect (back.news == :rewound_past_sinking) == (game.tick - back.tick > 10)
+      farthest = max(farthest, game.tick - back.tick)
     }
   }
 
-  expect most_struggles >= 3
+  // It takes three struggles in a row to go this far.
+  expect farthest >= 50
 }

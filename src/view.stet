@@ -221,6 +221,7 @@ fn news_text(current: Game) -> Text {
     :not_on_coast => "The herd can only float from a coast. Find a lettered tile."
     :rewound => "The clock turns back five million years."
     :rewound_to_start => "The clock turns back as far as it can, to the start of the game."
+    :rewound_past_sinking => "The clock turns back to five million years before the ground sank."
     :nothing_to_rewind => "The clock can't go back beyond the start of the game."
     :no_rewinds_left => "You've turned the clock back three times already."
   }

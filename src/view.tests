@@ -690,3 +690,12 @@ test "just before and just after the struggle ashore, u goes back only five mill
   expect age_and_rewinds(ashore) == "171 (2)" and ledger_line(ashore, 'C').starts_with("C▸")
   expect late.state.game.busy_for == 0
 }
+
+// This herd steps onto the strip only as it sinks, so no flood warning hides the news.
+test "the news tells when u has gone back to before a sinking" {
+  var player = Player.new(seed: 14)
+  expect player.press("{wait(94)}wwaaaa{wait(136)}d{wait(9)}a").contains("The ground sinks")
+  back = player.press("du")
+  expect age_and_rewinds(back) == "181 (2)" and ledger_line(back, 'C').starts_with("C▸")
+  expect back.contains("The clock turns back to five million years before the ground sank.")
+}
