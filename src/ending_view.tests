@@ -50,3 +50,14 @@ test "at every beat, the panel scores the right joins so far, and none of the wr
 
   expect games_with_both > 0
 }
+
+test "in 256 colors, the continents that the geologist hasn't joined are gray, in a blue sea" {
+  var finished = Game.new(14)
+  finished.wait_to_the_end()
+  var scene = Ending.new(finished)
+  scene.skip()
+  for tile, color in map_view.backgrounds(draw_map(finished, scene), :ansi256) {
+    is_land = finished.terrain.get(tile) is some(:plate(_, _))
+    expect if is_land { palette.is_gray(color) } else { palette.is_blue(color) }
+  }
+}

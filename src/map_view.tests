@@ -1,3 +1,4 @@
+import colors { ColorSupport }
 import ./bot
 import ./periods
 
@@ -71,4 +72,35 @@ test "the map shows sea, bridges and islands where they are, and warns of a stri
       some(:plate(_, _)) => expect not shown.is_blank() and not shown.contains("~")
     }
   }
+}
+
+// The background of each tile of a drawn map, on a terminal with these colors.
+pub fn backgrounds(frame: Frame, support: ColorSupport) -> Map<Point, tui.Color> {
+  cells = palette.as_shown(frame, support).runs().map(row => {
+    row.flat_map(run => List.filled(run.text.char_count(), run.style.background))
+  })
+
+  Map.of(grid.all_points(), tile => (tile, cells[tile.y][2 * tile.x]))
+}
+
+test "in 256 colors, the sea is blue, and each continent has a color of its own that isn't gray" {
+  var current = Game.new(14)
+  for _ in 0..200 { current.act(:wait) }
+
+  var sea = Set<tui.Color>(), land = Set<tui.Color>(), inland = Set<(Size, tui.Color)>()
+  for tile, color in backgrounds(draw(current), :ansi256) {
+    match current.terrain.get(tile) {
+      none => _ = sea.add(color)
+      some(:plate(plate, spot)) if tile != current.herd.leader => {
+        _ = land.add(color)
+        if current.earth.map.coast_at(spot) is none { _ = inland.add((plate, color)) }
+      }
+      else => {}
+    }
+  }
+
+  expect not land.has_any(sea)
+  expect sea.size == 2 and sea.all(color => palette.is_blue(color))
+  expect not land.any(color => palette.is_gray(color))
+  expect inland.size == 6 and Set.of(inland.map(((_, color)) => color)).size == 6
 }
