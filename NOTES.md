@@ -21,6 +21,7 @@
 15. Going back never changes a world's history: at any age, its continents, bridges and islands are where they always are at that age.
 16. If I never press `u`, going back makes no difference to any world, cost, join or score.
 17. `u` never leaves my herd still struggling ashore, unless it's refused.
+18. In full color, 256 colors or 16, no continent or coast ever has the sea's background.
 
 ## Other rules
 - A game runs from 299 to 23 million years ago, over five periods. Left alone, a million years pass each second, in every kind of rest too.
@@ -49,4 +50,5 @@
 - A wrong join costs nothing, but it uses up both coasts.
 - The reassembled map shows the strongest joins first. It may use the coasts' true outlines to fit them together, but only after the joins are decided. A join within land that's already in one piece moves nothing.
 - Land that's in the way of a join is moved aside. Land that wrong joins pile up shows as `><`, as does land that's sliding past other land. A wrong join may push land off the edge of the map.
+- In 256 colors, the sea is blue, and each continent has a color of its own that isn't gray. The geologist shows an unjoined continent in gray.
 - The clock stops in the help, in a pause, and while the terminal is too small. Nothing is saved.

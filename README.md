@@ -162,6 +162,8 @@ and says so on the last row.
   allow 20.
 - The screens, including beds that drift with their plates, the herd's shape in each period, and the
   warning that its strip is about to sink.
+- In full color, 256 colors and 16, no continent or coast has the sea's background. In 256, the sea
+  is blue and each continent has a color of its own.
 - Six random games without `t` or `u` play out just as they did before there were those keys.
 - Each of the 26 letters does the same, capital or small, on every screen.
 - What each action costs, how the followers trail, the keys, and the reassembled map.

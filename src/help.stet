@@ -73,7 +73,7 @@ fn draw_basics(edit frame: Frame) {
   )
   write(edit frame, 9, "beds that will let a future geologist put the map back together.")
 
-  coast = Style { color: palette.bone, background: palette.plate_tints[0].lighter(22) }
+  coast = Style { color: palette.bone, background: palette.plate_tints[0].brighter() }
   herd = map_view.leader_style(:permian)
   explain(
     edit frame,

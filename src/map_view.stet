@@ -69,7 +69,7 @@ pub fn draw_spot(
     style = Style { color: palette.fossil(bed.period), background: palette.bone, bold: true }
     put_tile(edit frame, tile, "{bed.period.mark} ", style)
   } else if current.earth.map.coast_at(spot) is some(coast) {
-    style = Style { color: tint.lighter(130), background: tint.lighter(22) }
+    style = Style { color: palette.bone, background: tint.brighter() }
     put_tile(edit frame, tile, "{rift_letter(coast / 2)} ", style)
   } else {
     style = Style { color: tint.lighter(40), background: tint.color() }

@@ -1,10 +1,13 @@
 // The game's colors. Everything that matters has a glyph too, so it can be played without them.
+//
+// A terminal with 256 colors shows the nearest one, which for most dark shades is a gray. So the
+// sea and the plates need strong hues.
 import extra/tui { Color, Frame, Style }
 import ./periods { Period }
 
 pub const night = Color.rgb(14, 16, 22)
-pub const deep_sea = Color.rgb(12, 36, 72)
-pub const shallow_sea = Color.rgb(20, 58, 102)
+pub const deep_sea = Color.rgb(8, 28, 84)
+pub const shallow_sea = Color.rgb(16, 46, 122)
 pub const wave = Color.rgb(56, 104, 156)
 pub const foam = Color.rgb(170, 220, 250)
 pub const mud = Color.rgb(84, 64, 50)
@@ -22,17 +25,22 @@ pub type Tint { red: u8, green: u8, blue: u8 }
 pub const gray = Tint { red: 72, green: 76, blue: 84 }
 
 pub const plate_tints: [Tint; 6] = [
-  Tint { red: 52, green: 96, blue: 48 },
-  Tint { red: 116, green: 96, blue: 44 },
-  Tint { red: 40, green: 98, blue: 84 },
-  Tint { red: 120, green: 70, blue: 52 },
-  Tint { red: 86, green: 100, blue: 36 },
-  Tint { red: 92, green: 76, blue: 100 },
+  Tint { red: 36, green: 96, blue: 32 },
+  Tint { red: 128, green: 88, blue: 28 },
+  Tint { red: 36, green: 96, blue: 84 },
+  Tint { red: 128, green: 46, blue: 42 },
+  Tint { red: 86, green: 96, blue: 34 },
+  Tint { red: 96, green: 44, blue: 104 },
 ]
 
 pub fn Tint.color(self) -> Color { :rgb(@red, @green, @blue) }
 
 pub fn Tint.lighter(self, by: u8) -> Color { :rgb(@red + by, @green + by, @blue + by) }
+
+// For coasts. Unlike `lighter`, this keeps the hue as strong as it was.
+pub fn Tint.brighter(self) -> Color {
+  :rgb(@red + @red / 4, @green + @green / 4, @blue + @blue / 4)
+}
 
 // Dark enough to write on in any period's color.
 pub fn Tint.darker(self) -> Color {
