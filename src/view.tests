@@ -699,3 +699,40 @@ test "the news tells when u has gone back to before a sinking" {
   expect age_and_rewinds(back) == "181 (2)" and ledger_line(back, 'C').starts_with("C▸")
   expect back.contains("The clock turns back to five million years before the ground sank.")
 }
+
+test "once play has begun, q in the help goes to the pause" {
+  var player = Player.new(seed: 14)
+  expect player.press("ww {each("?", "?\t", "p?")}").contains("F O S S I L")
+  row = copy player.look().lines()[keys_row]
+  shown = player.press("q")
+  expect not player.session.has_quit() and row.trim().ends_with("q pause")
+  expect shown.contains("Paused") and shown.contains("298 million")
+  expect ledger_line(shown, 'G').count("▲") == 1
+
+  _ = player.press("q")
+  expect player.session.has_quit()
+}
+
+fn Player.at_title() -> Player {
+  Player { state: App.new(14), session: ui.Session.new((80, 24)) }
+}
+
+test "before play has begun, one q quits from either page of the help" {
+  var player = Player.at_title()
+  expect player.press(each("", "\t")).contains("q quit")
+  _ = player.press("q")
+  expect player.session.has_quit()
+}
+
+test "a q just after time runs out skips to the score" {
+  var player = Player.new(seed: 14)
+  _ = player.press("ww {wait(549)}")
+  player.idle(1s)
+  row = copy player.look().lines()[keys_row]
+  shown = player.press("q")
+  expect not player.session.has_quit() and row.trim() == "enter or q skip to the score"
+  expect shown.contains("0 of 20 coasts rejoined, 20 with no match.")
+
+  _ = player.press("q")
+  expect player.session.has_quit()
+}
