@@ -736,3 +736,26 @@ test "a q just after time runs out skips to the score" {
   _ = player.press("q")
   expect player.session.has_quit()
 }
+
+test "whatever keys came before, q quits just where that's safe, and where the row of keys says so" {
+  var player = Player.at_title(), rng = random.new(each(0..4)), has_played = false
+  keys = "\t\t\r\x1b ?pgrdu".char_list()
+  for _ in 0..150 {
+    shown = player.look()
+    if shown.contains("space leave a bed") { has_played = true }
+    is_safe = not has_played or shown.contains("Paused") or shown.contains("coasts rejoined")
+    expect shown.lines()[keys_row].contains("q quit") == is_safe
+
+    for columns in [80, 79] {
+      var other = Player { state: player.state, session: ui.Session.new((columns, 24)) }
+      after = other.press("q")
+      expect other.session.has_quit() == (is_safe or columns < 80)
+      if not other.session.has_quit() {
+        expect after.contains("Paused") or after.contains("coasts rejoined")
+        expect other.state.game == player.state.game
+      }
+    }
+
+    _ = player.press("{keys[rng.below(keys.size)]}")
+  }
+}
