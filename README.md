@@ -23,6 +23,10 @@ It needs a UTF-8 terminal of at least 80 by 24.
 
 A capital does just what its small letter does, so Caps Lock makes no difference.
 
+Once play has begun, `q` in the help goes to the pause. While the geologist works, it skips to the
+score, as Enter does. It quits from the help before play has begun, a pause, the final score, and a
+terminal that's too small.
+
 Left alone, a million years pass each second, even while the herd rests. A step, a bed or `t`
 finishes a rest at once.
 

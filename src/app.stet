@@ -7,12 +7,12 @@ const random_worlds = 100_000
 
 pub type HelpPage = basics | talents
 
-// The clock runs only while playing.
-pub type Stage = reading(HelpPage) | playing | paused | over(Ending)
+// The clock runs only while playing. Until play has begun, the help is the title page.
+pub type Stage = reading(page: HelpPage, is_title: Bool) | playing | paused | over(Ending)
 
 pub data App { seed: Int, game: Game, stage: Stage }
 
-pub fn App.new(seed: Int, stage: Stage = :reading(:basics)) -> App {
+pub fn App.new(seed: Int, stage: Stage = :reading(:basics, is_title: true)) -> App {
   App { seed, game: Game.new(seed), stage }
 }
 

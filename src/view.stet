@@ -33,18 +33,14 @@ table keys_for(direction: Direction) -> [tui.Key; 3] {
 // This runs again after every key or timer, so change the state only inside a handler.
 pub fn show(edit state: App) {
   ui.with_size((columns, rows) => {
-    is_too_small = columns < screen_columns or rows < screen_rows
-
-    // Q is next to W and A, so in mid-game it only pauses.
-    if (is_too_small or state.stage is not :playing) and is_pressed(:char('q')) { ui.quit() }
-
     // The clock stops too, since nobody could play.
-    if is_too_small {
+    if columns < screen_columns or rows < screen_rows {
+      if is_pressed(:char('q')) { ui.quit() }
       return ui.text("Make the terminal at least {screen_columns} by {screen_rows}, or q to quit.")
     }
 
     match state.stage {
-      :reading(page) => read_help(edit state, page)
+      :reading(page, is_title) => read_help(edit state, page, is_title)
       :playing => play(edit state)
       :paused => pause(edit state)
       :over(_) => watch(edit state)
@@ -66,9 +62,13 @@ fn is_pressed(key: tui.Key) -> Bool {
 
 fn is_any_pressed(keys: [tui.Key]) -> Bool { keys.any(key => is_pressed(key)) }
 
-fn read_help(edit state: App, page: HelpPage) {
+fn read_help(edit state: App, page: HelpPage, is_title: Bool) {
   if is_pressed(:tab) {
-    state.stage = :reading(if page is :basics { :talents } else { :basics })
+    state.stage = :reading(if page is :basics { :talents } else { :basics }, is_title)
+  }
+
+  if is_pressed(:char('q')) {
+    if is_title { ui.quit() } else { state.stage = :paused }
   }
 
   if is_any_pressed([:enter, :char(' '), :char('?'), :escape]) { state.stage = :playing }
@@ -83,7 +83,9 @@ fn play(edit state: App) {
   if is_pressed(:char('t')) { state.act(:use_talent) }
   if is_pressed(:char('u')) { state.game.rewind() }
   if is_pressed(:char('.')) { state.act(:wait) }
-  if is_pressed(:char('?')) { state.stage = :reading(:basics) }
+  if is_pressed(:char('?')) { state.stage = :reading(:basics, is_title: false) }
+
+  // Q is next to W and A, so in mid-game it only pauses.
   if is_any_pressed([:char('p'), :char('q'), :escape]) { state.stage = :paused }
 
   // The timer is named after the tick, so it starts again when a step has used that tick up.
@@ -92,25 +94,27 @@ fn play(edit state: App) {
 
 fn pause(edit state: App) {
   if is_any_pressed([:char('p'), :enter, :char(' '), :escape]) { state.stage = :playing }
-  if is_pressed(:char('?')) { state.stage = :reading(:basics) }
+  if is_pressed(:char('?')) { state.stage = :reading(:basics, is_title: false) }
   if is_pressed(:char('g')) { state.end_early() }
+  if is_pressed(:char('q')) { ui.quit() }
 }
 
 fn watch(edit state: App) {
   if edit state.stage is :over(scene) and not scene.is_done() {
     if ui.every("ending", ending_beat) { scene.advance() }
-    if is_pressed(:enter) { scene.skip() }
+    if is_any_pressed([:enter, :char('q')]) { scene.skip() }
     return
   }
 
   if is_pressed(:char('r')) { state = App.new(state.seed, :playing) }
   if is_pressed(:char('n')) { state = App.new(app.random_seed(), :playing) }
+  if is_pressed(:char('q')) { ui.quit() }
 }
 
 fn draw(state: App) -> Frame {
   var frame = palette.blank(screen_columns, screen_rows)
   match state.stage {
-    :reading(page) => {
+    :reading(page, is_title) => {
       help.draw(edit frame, state.seed, page)
       turn = if page is :basics {
         "next page: talents, crowded coasts and going back"
@@ -118,7 +122,8 @@ fn draw(state: App) -> Frame {
         "first page"
       }
 
-      draw_keys(edit frame, [("enter", "play"), ("tab", turn), ("q", "quit")])
+      leave = if is_title { "quit" } else { "pause" }
+      draw_keys(edit frame, [("enter", "play"), ("tab", turn), ("q", leave)])
     }
     :playing => {
       draw_game(edit frame, state.game, news_text(state.game))
@@ -163,7 +168,7 @@ fn draw_ending(edit frame: Frame, state: App, scene: Ending) {
   if scene.is_done() {
     draw_keys(edit frame, [("r", "try this world again"), ("n", "new world"), ("q", "quit")])
   } else {
-    draw_keys(edit frame, [("enter", "skip to the score"), ("q", "quit")])
+    draw_keys(edit frame, [("enter or q", "skip to the score")])
   }
 }
 

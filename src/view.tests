@@ -204,8 +204,8 @@ test "a perfect game can be typed in, and ends with Pangaea" {
 
 test "the clock stands still on the title page, in the help and in a pause" {
   (stage, keys, shown) = each(
-    (app.Stage.reading(:basics), "", "F O S S I L"),
-    (app.Stage.reading(:basics), "\t", "Sailbacks bask"),
+    (app.Stage.reading(:basics, is_title: true), "", "F O S S I L"),
+    (app.Stage.reading(:basics, is_title: true), "\t", "Sailbacks bask"),
     (app.Stage.playing, "?", "F O S S I L"),
     (app.Stage.playing, "p", "Paused"),
   )
@@ -489,7 +489,7 @@ test "each t that wasn't refused counts, even if its talent was left to run out"
 test "Tab turns the help's pages, Enter plays from either, and ? opens the first" {
   var player = Player.new()
   first = player.press("?")
-  expect first.contains("tab next page: talents, crowded coasts and going back  q quit")
+  expect first.contains("tab next page: talents, crowded coasts and going back  q pause")
   expect player.press("\t").contains("enter play  tab first page")
   if each(false, true) { expect player.press("\t") == first }
   expect player.press("\r").contains("leave a bed")
