@@ -401,9 +401,9 @@ test "nobody digs while the leader is on a bridge" {
   expect age_and_talent(player.look()) == "249, t dig" and player.state.game.record.beds.is_empty()
 }
 
-test "a herd whose rest runs on into the Triassic gets the Tuskers' talent" {
+test "if a rest runs on into the Triassic, it takes a second t to get the Tuskers' talent" {
   var player = Player.new(seed: 14)
-  expect player.press("ww{wait(88)} t").contains("There's a bed here already.")
+  expect player.press("ww{wait(88)} t").lines()[news_row].contains("It's the Triassic")
   expect age_and_talent(player.look()) == "251, t dig"
   expect ledger_line(player.press("at"), 'G').contains("     │▲▼   ")
   expect player.beds_inland() == "▼▼"
@@ -758,4 +758,14 @@ test "whatever keys came before, q quits just where that's safe, and where the r
 
     _ = player.press("{keys[rng.below(keys.size)]}")
   }
+}
+
+test "a doubled t late in a period leaves the next period's talent unused" {
+  var player = Player.new(seed: 14)
+  expect age_and_talent(player.press("ww ss{wait(450)}tt")) == "64, t float"
+  current = copy player.state.game
+  home = current.record.beds[0]
+  expect current.terrain.get(current.herd.leader) == some(:plate(home.plate, home.spot))
+  expect current.busy_for == 0
+  expect player.press("t").contains("The herd floats across rift G")
 }
