@@ -156,6 +156,13 @@ pub fn Game.act(edit self, action: Action) {
     }
   }
 
+  // Asking for a talent leaves alone those of all but the period in which it was asked for.
+  claim if action is :use_talent {
+    every at in 0..5 {
+      at == Int((old self).period()) or @talents[at] == old @talents[at]
+    }
+  }
+
   // No action goes back, uses up a rewind or changes the past, to which the present is added.
   claim @tick >= old @tick and @rewinds_left == old @rewinds_left
   claim @remembers(old self)
