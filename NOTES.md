@@ -22,6 +22,7 @@
 16. If I never press `u`, going back makes no difference to any world, cost, join or score.
 17. `u` never leaves my herd still struggling ashore, unless it's refused.
 18. In full color, 256 colors or 16, no continent or coast ever has the sea's background.
+19. A press of `t` never spends the talent of any period but the one in which I pressed it.
 
 ## Other rules
 - A game runs from 299 to 23 million years ago, over five periods. Left alone, a million years pass each second, in every kind of rest too.

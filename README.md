@@ -56,9 +56,10 @@ Each shape has a talent, which `t` uses once in that shape's period.
 | `●` Domeshells | **Float.** They go to the nearest tile of the same rift's other coast, counting steps as if the sea were land, and rest for five million years. A tie goes north, and then west. | anywhere but on a coast |
 
 The followers cross the sea with their leader. A refused talent takes no time and isn't used up. A
-resting herd first finishes its rest, and gets the talent of the period that it's then in. The panel
-shows what's left of the talent, which is lost when the period ends. The geologist's panel counts
-the talents that you used, but they neither cost nor earn points.
+resting herd first finishes its rest. If that runs into the next period, `t` does no more, and the
+new talent stays unused until you press it again. The panel shows what's left of the talent, which
+is lost when the period ends. The geologist's panel counts the talents that you used, but they
+neither cost nor earn points.
 
 ## Going back
 `u` turns the clock back five million years, or to the start of the game if that's nearer, and play
@@ -116,6 +117,8 @@ and the score are drawn as they should be, are only tested.
 **Talents**
 - A talent is set off only when you ask for it, and at most once, even if its period comes twice.
   That a game begins with all five unused is only tested.
+- Asking for a talent never spends that of any period but the one in which you asked. If a rest runs
+  into the next period, it's finished, with no talent used and no bed left.
 - A herd has free steps only in the Permian, and is ready to wade only in the Jurassic.
 - Once any rest is over, a refused talent changes nothing but the news.
 - Basking gives ten free steps, and each step uses one. Without one, a step on dry ground takes half

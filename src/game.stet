@@ -163,12 +163,26 @@ pub fn Game.act(edit self, action: Action) {
     }
   }
 
+  // If its rest runs into the next period, that's all that happens. Otherwise it's never ignored.
+  claim if action is :use_talent and @tick < last_tick {
+    if @period() != (old self).period() {
+      @tick == old @tick + old @busy_for
+        and @busy_for == 0
+        and @talents == old @talents
+        and @record.beds == old @record.beds
+    } else {
+      @talent() is not :unused or @is_wrong_place_for_talent()
+    }
+  }
+
   // No action goes back, uses up a rewind or changes the past, to which the present is added.
   claim @tick >= old @tick and @rewinds_left == old @rewinds_left
   claim @remembers(old self)
 
+  asked_in = @period()
   if action is not :wait {
     while @busy_for > 0 and not @is_over() {
+      invariant @tick + @busy_for == old @tick + old @busy_for
       invariant @remembers(old self)
       invariant @tick > old @tick
         or (@herd == old @herd and @busy_for == old @busy_for and @sank_at == old @sank_at)
@@ -182,7 +196,8 @@ pub fn Game.act(edit self, action: Action) {
     :wait => @pass_tick(@herd)
     :walk(direction) => @walk(direction)
     :leave_bed => _ = @leave_bed()
-    :use_talent => @use_talent()
+    // The player hasn't been offered a later period's talent yet.
+    :use_talent => if @period() == asked_in { @use_talent() }
   }
 }
 

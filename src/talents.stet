@@ -19,6 +19,7 @@ pub fn Game.talents_used(self) -> Size { @talents.count(talent => talent is not 
 
 fn Game.use_talent(edit self) {
   claim @tick == old @tick
+  claim every at in 0..5 { at == Int(@period()) or @talents[at] == old @talents[at] }
   claim @period() is :triassic or @record.beds == old @record.beds
   claim @record.beds.size <= (old @record.beds).size + 1 + @herd.followers.size
   claim @stands_on_beds_from((old @record.beds).size)
@@ -188,6 +189,15 @@ spec fn Game.is_same_but_for_news(self, before: Game) -> Bool {
     and @sank_at == before.sank_at
     and @talents == before.talents
     and @rewinds_left == before.rewinds_left
+}
+
+spec fn Game.is_wrong_place_for_talent(self) -> Bool {
+  match @period() {
+    :permian | :jurassic => false
+    :triassic => not @has_room_for_bed(@herd.leader)
+    :cretaceous => @record.beds.is_empty() or @lies_on(@record.beds[0], @herd.leader)
+    :paleogene => @coast_on(@herd.leader) is none
+  }
 }
 
 // If the leader's tile had room for a bed, then none of the herd's has any now.

@@ -193,3 +193,20 @@ test "a herd that keeps trying its talent gets at most one in each period, and s
 
   expect used_in.size >= 3
 }
+
+test "t only finishes a rest that reaches the next period, but works after one that ends just short" {
+  var game = game_at(0)
+
+  // The herd has a home, and stands beside it on a coast.
+  for action in [Action.walk(:north), :leave_bed, :walk(:north)] { game.act(action) }
+  next_period = each(94, 196, 308, 466)
+  overrun = each(-1, 0, 5)
+  game.wait_until(next_period + overrun - 6)
+  game.act(:leave_bed)
+
+  var patient = copy game
+  patient.wait_until(next_period + overrun)
+  if overrun < 0 { patient.act(:use_talent) }
+  game.act(:use_talent)
+  expect game == patient
+}
