@@ -120,6 +120,7 @@ fn draw_basics(edit frame: Frame) {
 fn draw_talents(edit frame: Frame) {
   write(edit frame, 2, "Press t to use your shape's talent, once in each period. What's left of it")
   write(edit frame, 3, "is lost when the period ends. A talent that's refused isn't used up.")
+  write(edit frame, 4, "If a rest runs into the next period, t only finishes the rest.")
   for at, period in Period.all {
     row = 5 + 2 * at
     name = "{period.mark} {period.creature}s {period.talent}"
@@ -134,19 +135,27 @@ fn draw_crowded_coast(edit frame: Frame) {
   write(
     edit frame,
     16,
-    "The ledger marks each bed of a coast. With more than five, its five columns",
+    "If a coast has more than five beds, the ledger counts each period's, oldest",
   )
-  write(edit frame, 17, "count the five periods instead, oldest first and each in its own color:")
-  write(edit frame, 18, "· for none, a digit for one to nine, and + for ten or more.")
+  write(edit frame, 17, "first: · for none, a digit for one to nine, and + for ten or more.")
 
-  frame.put(margin + 4, 19, "A ", palette.ink())
+  frame.put(margin + 4, 18, "A ", palette.ink())
   panel.draw_beds(edit frame, List.filled(4, Period.permian) + List.filled(2, Period.jurassic), 0)
   frame.append("  Four Permian beds, and two Jurassic ones.", palette.ink(palette.sand))
 }
 
 fn draw_rewind(edit frame: Frame) {
-  write(edit frame, 21, "Press u to turn the clock back five million years, three times in a game.")
-  write(edit frame, 22, "The herd goes back too, but beds stay, and no talent is given back.")
+  write(edit frame, 20, "Press u to turn the clock back five million years, three times in a game.")
+  write(
+    edit frame,
+    21,
+    "If the herd was then struggling ashore, u goes on back to before the sinking.",
+  )
+  write(
+    edit frame,
+    22,
+    "The herd goes back too. Beds stay. Of a talent, only what was used stays used.",
+  )
 }
 
 fn write(edit frame: Frame, row: Int, text: Str) { frame.put(margin, row, text, palette.ink()) }

@@ -507,6 +507,9 @@ test "the help's second page explains the five talents, a crowded coast and u" {
     "Domeshells float",
     "4·2··  Four Permian beds, and two Jurassic ones.",
     "Press u to turn the clock back five million years, three times in a game.",
+    "u goes on back to before the sinking.",
+    "only what was used stays used.",
+    "If a rest runs into the next period, t only finishes the rest.",
   ] {
     expect shown.contains(words)
   }
