@@ -1,8 +1,5 @@
 # Notes
 
-## Open questions
-- Should `u` take back the beds and talents of the years that it undoes? The ticket has play go on "from that moment", but names neither, and rules 1 and 11 forbid it. So for now every bed stays, even one of a period that's now still to come, and what was used of a talent stays used. A bed can thus outlast the rest that paid for it. The other way to keep both rules would be to stop the clock at the last bed or talent, which would often deny the second chance.
-
 ## Rules that must always hold
 1. A fossil bed stays at the same spot on its plate forever.
 2. The geologist goes only by how many beds of each period a coast has, and never by the true map.
@@ -38,9 +35,10 @@
 - Steps on dry ground don't use up a wade. Longnecks may wade onto a strip that's about to sink, and go down with it.
 - After wading, going home or floating, the followers are all on the leader's tile, and the herd faces the way that it went.
 - Beds, talents and free steps take no time to begin, so the herd can do several things at one age. `u` puts it where it last stood at that age, with any rest that it had just begun. It's refused while the clock is at the start, even after free steps.
+- A bed can outlast the rest that paid for it: skipping that rest is a fair use of a `u`.
 - `u` goes back through the game as it now stands, and never into years that an earlier `u` undid.
 - A bridge shifts as its plates move, and takes the herd along.
-- A strip shows as ≈≈ for its last seven million years. While the leader stands on one, a warning takes the place of the news, whatever key was pressed.
+- A strip shows as ≈≈ for its last seven million years. While the leader stands on one, a warning takes the place of the news, whatever key was pressed. A pause shows its own line even then.
 - If the ground sinks under the herd, it's put on the nearest continent or island, and loses five million years. It never dies.
 - Every bridge outlasts the Permian, and all are gone by the end of the Cretaceous. Five of them leave an island, which crosses its rift every nine million years.
 - A rift gets no island if that would ever run into a continent, a bridge or another island.

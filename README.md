@@ -173,6 +173,7 @@ and says so on the last row.
   is blue and each continent has a color of its own.
 - Six random games without `t` or `u` play out just as they did before there were those keys.
 - Each of the 26 letters does the same, capital or small, on every screen.
-- What each action costs, how the followers trail, the keys, and the reassembled map.
+- The clock's pace, what each action costs, how the followers trail, the keys, and the reassembled
+  map.
 - The terminal is put back after `q`, Ctrl-C, a signal to stop or the end of the input, and when
   you quit after a panic.

@@ -772,3 +772,9 @@ test "a doubled t late in a period leaves the next period's talent unused" {
   expect current.busy_for == 0
   expect player.press("t").contains("The herd floats across rift G")
 }
+
+test "a pause shows its own line, even on a sinking strip" {
+  var player = Player.new(seed: 14)
+  expect player.press("{let_the_ground_sink}u").contains(flood_warning)
+  expect player.press("p").lines()[news_row].contains("Paused")
+}
