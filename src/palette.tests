@@ -1,4 +1,3 @@
-import arrays
 import colors { ColorSupport }
 import ./bot
 import ./ending { Ending }
@@ -68,14 +67,14 @@ test "all through a game and its ending, no continent has a background that the 
   expect not land.has_any(sea)
 }
 
+fn luminance(color: Color) -> F64 {
+  light = channels(color).map(level => colors.srgb_to_linear(F64(level) / 255.0))
+  0.2126 * light[0] + 0.7152 * light[1] + 0.0722 * light[2]
+}
+
 // The contrast ratio of the web's accessibility guidelines, which runs from 1 to 21.
 fn contrast(style: Style) -> F64 {
-  [one, other] = arrays.map([style.color, style.background], color => {
-    [red, green, blue] =
-      arrays.map(channels(color), level => colors.srgb_to_linear(F64(level) / 255.0))
-    0.2126 * red + 0.7152 * green + 0.0722 * blue + 0.05
-  })
-
+  (one, other) = (luminance(style.color) + 0.05, luminance(style.background) + 0.05)
   max(one, other) / min(one, other)
 }
 
