@@ -25,3 +25,12 @@ test "each page fits in 80 columns, above the row of keys" {
     expect line.trim_end().char_count() <= if row < 23 { 80 } else { 0 }
   }
 }
+
+test "a lesson's four coasts have the colors of the first four continents" {
+  var frame = palette.blank(20, 3)
+  draw_lesson(edit frame, 0, 0, lessons[each(0..3)])
+  var backgrounds = frame.runs().flat_map(row => row.map(run => run.style.background))
+  backgrounds.retain(color => color != palette.night)
+  backgrounds.dedup()
+  expect backgrounds == palette.plate_tints[..4].map(tint => tint.darker())
+}

@@ -778,3 +778,102 @@ test "a pause shows its own line, even on a sinking strip" {
   expect player.press("{let_the_ground_sink}u").contains(flood_warning)
   expect player.press("p").lines()[news_row].contains("Paused")
 }
+
+fn news_line(screen: Str) -> Text { screen.lines()[news_row].trim() }
+
+// The part of the top row that's above the map.
+fn headline(screen: Str) -> Text {
+  cells = screen.lines()[0].char_list()[..panel_column]
+  cells.map(cell => "{cell}").join("").trim()
+}
+
+test "the news tells whether a bed is inland or beside a rift" {
+  (keys, told) = each(
+    (" ", "The herd leaves a bed inland, where no geologist will look."),
+    ("ww ", "The herd leaves a bed beside rift G."),
+  )
+
+  var player = Player.new(seed: 14)
+  expect news_line(player.press(keys)) == told
+}
+
+test "the news tells of a continent that breaks away, a bridge that sinks and an island" {
+  (ticks, told) = each(
+    (6, "The ground splits. Siberia is breaking away!"),
+    (163, "The sea has closed over rift E."),
+    (193, "The sea has closed over rift B, but an island drifts there. Ride it!"),
+  )
+
+  var player = Player.new(seed: 14)
+  expect news_line(player.press(wait(ticks))) == told
+}
+
+test "the bar above the map fills up as time passes" {
+  (ticks, filled) = each((0, 1), (200, 22), (551, 59))
+  var player = Player.new(seed: 14)
+  expect headline(player.press(wait(ticks))) == "█".repeat(filled) + "─".repeat(60 - filled)
+}
+
+test "a bridge's countdown is ash, then sand once its rift opens, and red from 20" {
+  (ticks, years, color) =
+    each((0, "122", palette.ash), (202, "21", palette.sand), (203, "20", palette.bad))
+
+  var player = Player.new(seed: 14)
+  _ = player.press(wait(ticks))
+  rift_a = player.frame().runs()[1 + panel.ledger_row]
+  countdown = rift_a.last() else panic("the line is empty")
+  expect countdown.text.trim() == years and countdown.style.color == color
+}
+
+test "the geologist first counts the beds, and then gives a rejoined rift two points" {
+  var player = Player.new(seed: 14)
+  found = player.finish("ww w ")
+  expect headline(found) == "Today. A geologist counts the beds on every coast."
+  expect news_line(found) == "The herd is long gone, but its fossils are where it left them."
+
+  shown = player.press("\r")
+  expect panel_line(shown, 6).trim() == "Score 2 of 20"
+  expect headline(shown) == "“A curious coincidence. I shall put it in a footnote.”"
+  expect ledger_line(shown, 'G').trim() == "G ▲    │▲     ✓ +2"
+}
+
+test "the geologist's ledger names a tie, which scores nothing" {
+  var player = Player.new(seed: 14)
+  _ = player.finish("ww w sssdd ")
+  shown = player.press("\r")
+  expect ledger_line(shown, each('D', 'G')).trim().ends_with("= tie")
+  expect panel_line(shown, 6).trim() == "Score 0 of 20"
+  expect headline(shown) == "“It seems that the continents have never moved.”"
+}
+
+test "the higher the score, the bolder the geologist's remark" {
+  perfect = bot.play(14).actions
+  for (beds, score, remark) in [
+    (12, 6, "“A curious coincidence. I shall put it in a footnote.”"),
+    (14, 8, "“A bold theory, though it has some holes in it.”"),
+    (20, 12, "“A bold theory, though it has some holes in it.”"),
+    (24, 14, "“The textbooks will have to be rewritten.”"),
+    (30, 18, "“The textbooks will have to be rewritten.”"),
+  ] {
+    var keys = ""
+    for action in perfect {
+      if keys.count(" ") < beds { keys.add(key_for(action)) }
+    }
+
+    var player = Player.new(seed: 14)
+    _ = player.finish(keys)
+    shown = player.press("\r")
+    expect player.state.game.record.beds.size == beds
+    expect panel_line(shown, 6).trim() == "Score {score} of 20" and headline(shown) == remark
+  }
+}
+
+test "a larger terminal shows the same screen in its middle" {
+  var small = Player.new(seed: 14), large = Player.new(seed: 14)
+  large.session.resize((100, 30))
+  expect small.press("p").contains("Paused") and large.press("p").contains("Paused")
+
+  var expected = palette.blank(100, 30)
+  expected.put_frame(10, 3, small.frame())
+  expect large.frame().runs() == expected.runs()
+}
