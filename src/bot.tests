@@ -12,7 +12,7 @@ pub data Run { game: Game, actions: List<Action> = [] }
 fn Run.act(edit self, action: Action) {
   @game.act(action)
   @actions.push(action)
-  while @game.busy_for > 0 and not @game.is_over() {
+  while @game.herd.is_resting() and not @game.is_over() {
     @game.act(:wait)
     @actions.push(:wait)
   }

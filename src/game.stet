@@ -3,7 +3,7 @@ part talents, rewind
 
 import ./fossils { Bed, Record }
 import ./grid { Direction, Point }
-import ./herd { Herd }
+import ./herd { Herd, Rest }
 import ./pangaea
 import ./periods { Period, Tick, last_tick }
 import ./survey { Survey }
@@ -43,19 +43,16 @@ pub type News =
   | nothing_to_rewind
   | no_rewinds_left
 
-// `busy_for` is how many more ticks the herd has to stand still. If that's because it's struggling
-// ashore, `sank_at` is when the ground sank. `talents` has one for each period, and `past` has an
-// entry for each tick before this one.
+// `talents` has one for each period. `past` has the herd as it last stood at each tick before this
+// one. The world needs no such record, since its seed settles it.
 pub type Game {
   pub readonly earth: Frozen<World>,
   pub readonly tick: Tick = 0,
   pub readonly terrain: Terrain,
   pub readonly herd: Herd,
   pub readonly record: Record,
-  pub readonly busy_for: Size = 0,
-  sank_at: Tick? = none,
   talents: [Talent; 5] = [:unused; 5],
-  past: List<Stance> = [],
+  past: List<Herd> = [],
   pub readonly rewinds_left: Size = rewinds_per_game,
   pub readonly news: News = :period_began(:permian),
 }
@@ -76,7 +73,7 @@ pub type Game {
   claim @terrain == @earth.terrain(@tick)
 
   // A herd that can't move is never on ground that will sink.
-  claim if @busy_for > 0 { @terrain.get(@herd.leader) is not some(:bridge(_)) }
+  claim if @herd.rest is not none { @terrain.get(@herd.leader) is not some(:bridge(_)) }
 
   // Any tick that the clock can go back to was as safe for the herd as this one.
   claim @past.size == @tick
@@ -84,11 +81,9 @@ pub type Game {
     if @earth.terrain(tick) returns terrain { @past[tick].is_safe_on(terrain) }
   }
 
-  // A struggle ashore is always a rest, and comes after its sinking.
-  claim is_struggle_sound(@sank_at, @tick, @busy_for)
-  claim every tick in 0..@tick {
-    is_struggle_sound(@past[tick].sank_at, tick, @past[tick].busy_for)
-  }
+  // A struggle ashore comes after its sinking.
+  claim @herd.is_struggle_sound(@tick)
+  claim every tick in 0..@tick { @past[tick].is_struggle_sound(tick) }
 
   // The clock goes back only by using up a rewind, and none is ever given back.
   claim every method { @rewinds_left <= old @rewinds_left }
@@ -166,8 +161,8 @@ pub fn Game.act(edit self, action: Action) {
   // If its rest runs into the next period, that's all that happens. Otherwise it's never ignored.
   claim if action is :use_talent and @tick < last_tick {
     if @period() != (old self).period() {
-      @tick == old @tick + old @busy_for
-        and @busy_for == 0
+      @tick == old @tick + (old @herd).rest_left()
+        and @herd.rest is none
         and @talents == old @talents
         and @record.beds == old @record.beds
     } else {
@@ -181,11 +176,10 @@ pub fn Game.act(edit self, action: Action) {
 
   asked_in = @period()
   if action is not :wait {
-    while @busy_for > 0 and not @is_over() {
-      invariant @tick + @busy_for == old @tick + old @busy_for
+    while @herd.is_resting() and not @is_over() {
+      invariant @tick + @herd.rest_left() == old @tick + (old @herd).rest_left()
       invariant @remembers(old self)
-      invariant @tick > old @tick
-        or (@herd == old @herd and @busy_for == old @busy_for and @sank_at == old @sank_at)
+      invariant @tick > old @tick or @herd == old @herd
 
       @pass_tick(@herd)
     }
@@ -226,7 +220,7 @@ pub fn Game.wait_to_the_end(edit self) {
 }
 
 fn Game.walk(edit self, direction: Direction) {
-  require @busy_for == 0
+  require not @herd.is_resting()
 
   // The sea stops any herd that isn't ready to wade, and a step is free only if there's one left.
   spec is_dry = (old @terrain).at(
@@ -288,7 +282,7 @@ fn Game.leave_bed(edit self) -> Bool {
     return false
   }
 
-  @busy_for = ticks_to_leave_bed
+  @herd.rest_for(ticks_to_leave_bed)
   @news = :bed_left(@coast_underfoot())
   true
 }
@@ -296,11 +290,11 @@ fn Game.leave_bed(edit self) -> Bool {
 // `stood` is the herd as it was before the step, if any, that takes this tick.
 fn Game.pass_tick(edit self, take stood: Herd) {
   require @tick < last_tick
-  proved require stood.is_dry(@terrain) and (@busy_for == 0 or stood == @herd)
+  proved require stood.is_dry(@terrain) and (@herd.rest is none or stood == @herd)
 
   // The leader keeps its spot on a plate, and its island. A bridge costs it no time until it sinks.
   claim match (old @terrain).get(old @herd.leader) {
-    some(:bridge(sinks)) => @tick >= sinks or @busy_for == 0
+    some(:bridge(sinks)) => @tick >= sinks or @herd.rest is none
     ground => @terrain.get(@herd.leader) == ground
   }
 
@@ -310,28 +304,25 @@ fn Game.pass_tick(edit self, take stood: Herd) {
   // The herd is struggling ashore from when the sea takes its ground until its rest is over.
   claim if @earth.carry(old @terrain, (old @herd).leader, @tick) returns tile {
     if @terrain.get(tile) is none {
-      @sank_at == @tick
-    } else if old @busy_for > 1 {
-      @sank_at == old @sank_at
+      @herd.rest?.sank_at == @tick
+    } else if (old @herd).rest_left() > 1 {
+      @herd.rest?.sank_at == (old @herd).rest?.sank_at
     } else {
-      @sank_at is none
+      @herd.rest is none
     }
   }
 
   // The tick that ends is added to the past.
-  claim @past
-    == old @past + [Stance { herd: stood, busy_for: old @busy_for, sank_at: old @sank_at }]
+  claim @past == old @past + [old stood]
 
-  @past.push(Stance { herd: stood, busy_for: @busy_for, sank_at: @sank_at })
+  @past.push(stood)
   @tick += 1
-  if @busy_for > 0 { @busy_for -= 1 }
-  if @busy_for == 0 { @sank_at = none }
+  @herd.count_down_rest()
   if news_at(@earth.value, @tick) is some(news) { @news = news }
 
   after = @earth.terrain(@tick)
   if after.get(@earth.carry(@terrain, @herd.leader, @tick)) is none {
-    @busy_for = ticks_to_get_ashore
-    @sank_at = @tick
+    @herd.rest = Rest { ticks_left: ticks_to_get_ashore, sank_at: @tick }
     @news = :swept_ashore
   }
 

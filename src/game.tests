@@ -64,7 +64,7 @@ test "a bridge holds no bed, and a herd that stays on it is swept ashore" {
 
   sunk = game.herd.leader
   game.act(:wait)
-  expect game.news == :swept_ashore and game.busy_for == 10
+  expect game.news == :swept_ashore and game.herd.rest?.ticks_left == 10
   expect game.terrain.get(game.herd.leader) is some(:plate(_, _)) | some(:island(_))
 
   nearer = grid.all_points().filter(tile => tile.steps_to(sunk) < game.herd.leader.steps_to(sunk))
@@ -83,7 +83,7 @@ test "one sinking strip costs the herd five million years, and no more" {
 
       // It costs nothing where other ground, such as a new island, takes the strip's place.
       cost = if swept.terrain.get(tile) is none { 10 } else { 0 }
-      while swept.busy_for > 0 { swept.act(:wait) }
+      while swept.herd.is_resting() { swept.act(:wait) }
       expect swept.tick - (game.tick + 1) == cost
     }
 
@@ -103,7 +103,7 @@ test "a bridge that shifts with its plates takes the herd along, until it sinks"
   while game.tick < gone - 1 {
     before = game.herd.leader
     game.act(:wait)
-    expect game.busy_for == 0 and game.herd.leader.steps_to(before) <= 2
+    expect not game.herd.is_resting() and game.herd.leader.steps_to(before) <= 2
   }
 }
 
@@ -178,7 +178,8 @@ test "a herd that boards either end of an island stays aboard for as long as it 
   game.herd = Herd.new(each(ends.first(), ends.last()) else panic("the island isn't in sight"))
   while not game.is_over() {
     game.act(:wait)
-    expect game.terrain.get(game.herd.leader) == some(:island(number)) and game.busy_for == 0
+    expect game.terrain.get(game.herd.leader) == some(:island(number))
+      and not game.herd.is_resting()
   }
 }
 
@@ -214,7 +215,10 @@ fn fingerprint(seed: Int) -> Text {
       else => :walk(Direction.all[rng.below(4)])
     })
 
-    story.add("{game.tick} {game.busy_for} {game.herd}\n")
+    // The fingerprints were recorded from just this wording.
+    Herd { leader, followers, faces_west, rest } = game.herd
+    story.add("{game.tick} {rest?.ticks_left else 0} ")
+    story.add("Herd \{ leader: {leader}, followers: {followers}, faces_west: {faces_west} }\n")
   }
 
   findings = game.survey()

@@ -1,14 +1,33 @@
-// The herd: a leader, and a few followers who walk in its tracks.
+// How the herd stands: its leader, a few followers who walk in its tracks, and any rest.
 import ./grid { Point, steps_between }
 import ./periods { Tick }
 import ./world { Terrain, World }
 
 const follower_count = 3
 
-pub data Herd { leader: Point, followers: List<Point>, faces_west: Bool = false }
+pub data Herd {
+  leader: Point,
+  followers: List<Point>,
+  faces_west: Bool = false,
+  rest: Rest? = none,
+}
+
+// A time for which the herd has to stand still. If it's struggling ashore, `sank_at` is when the
+// ground sank.
+pub data Rest { ticks_left: Size, sank_at: Tick? = none } where ticks_left > 0
 
 pub fn Herd.new(at: Point) -> Herd {
   Herd { leader: at, followers: List.filled(follower_count, at) }
+}
+
+pub fn Herd.is_resting(self) -> Bool { @rest is not none }
+
+pub fn Herd.rest_for(edit self, ticks: Size) { @rest = Rest { ticks_left: ticks } }
+
+// Takes a tick off the rest, if there is one.
+pub fn Herd.count_down_rest(edit self) {
+  rest = @rest else return
+  @rest = if rest.ticks_left > 1 { Rest { ..rest, ticks_left: rest.ticks_left - 1 } } else { none }
 }
 
 pub fn Herd.walk_to(edit self, tile: Point) {
@@ -53,6 +72,18 @@ fn landing(terrain: Terrain, tile: Point) -> Point {
 
 pub spec fn Herd.is_dry(self, terrain: Terrain) -> Bool {
   terrain.get(@leader) is not none and every tile in @followers { terrain.get(tile) is not none }
+}
+
+pub spec fn Herd.rest_left(self) -> Int { @rest?.ticks_left else 0 }
+
+// None of the herd is in the sea, and if it can't move, it isn't on ground that will sink.
+pub spec fn Herd.is_safe_on(self, terrain: Terrain) -> Bool {
+  @is_dry(terrain) and (@rest is none or terrain.get(@leader) is not some(:bridge(_)))
+}
+
+// A struggle ashore comes after its sinking.
+pub spec fn Herd.is_struggle_sound(self, tick: Int) -> Bool {
+  if @rest?.sank_at is some(sank) { 0 < sank <= tick } else { true }
 }
 
 // A herd on dry ground stays there. One in the sea gets to the nearest ground that will never sink.

@@ -101,7 +101,7 @@ fn draw_herd(edit frame: Frame, current: Game) {
     put_tile(edit frame, tile, reptile(current, "•"), style)
   }
 
-  head = if current.busy_for > 0 { "z" } else { "@" }
+  head = if current.herd.is_resting() { "z" } else { "@" }
   put_tile(edit frame, current.herd.leader, reptile(current, head), leader_style(period))
 }
 

@@ -4,9 +4,6 @@ part of game
 const rewinds_per_game = 3
 const ticks_per_rewind = 5 * periods.ticks_per_million_years
 
-// How the herd last stood at some tick. The world needs no record, since its seed settles it.
-data Stance { herd: Herd, busy_for: Size, sank_at: Tick? }
-
 // Only the clock, the ground and the herd go back. A bed is forever, and a talent comes just once.
 pub fn Game.rewind(edit self) {
   claim @record.beds == old @record.beds and @talents == old @talents
@@ -14,13 +11,13 @@ pub fn Game.rewind(edit self) {
   claim if old @rewinds_left > 0 and 0 < old @tick < last_tick {
     is_rewind(old @past, old @tick, @tick)
       and @rewinds_left == old @rewinds_left - 1
-      and @stands_as((old @past)[@tick])
+      and @herd == (old @past)[@tick]
   } else {
     @is_same_but_for_news(old self)
   }
 
   // A chance is never used up only to leave the herd struggling ashore.
-  claim @sank_at is none or @rewinds_left == old @rewinds_left
+  claim @herd.rest?.sank_at is none or @rewinds_left == old @rewinds_left
 
   if @is_over() { return }
   if @rewinds_left == 0 {
@@ -35,7 +32,7 @@ pub fn Game.rewind(edit self) {
 
   var tick = rewound(@tick)
   @news = if @tick >= ticks_per_rewind { :rewound } else { :rewound_to_start }
-  while @past[tick].sank_at is some(sank) {
+  while @past[tick].rest?.sank_at is some(sank) {
     decreases tick
 
     tick = rewound(sank)
@@ -44,9 +41,7 @@ pub fn Game.rewind(edit self) {
 
   @tick = tick
   @terrain = @earth.terrain(@tick)
-  @herd = @past[@tick].herd
-  @busy_for = @past[@tick].busy_for
-  @sank_at = @past[@tick].sank_at
+  @herd = @past[@tick]
   @past.truncate(@tick)
   @rewinds_left -= 1
 }
@@ -57,27 +52,15 @@ fn rewound(tick: Tick) -> Tick { max(tick - ticks_per_rewind, 0) }
 
 // The clock goes back ten ticks, or else to ten before the sinking that the herd was then
 // struggling ashore from. It goes further only if that's in another struggle.
-spec fn is_rewind(past: [Stance], from: Int, to: Int) -> Bool {
-  sank = past.get(max(from - 10, 0))?.sank_at else return to == max(from - 10, 0)
+spec fn is_rewind(past: [Herd], from: Int, to: Int) -> Bool {
+  sank = past.get(max(from - 10, 0))?.rest?.sank_at else return to == max(from - 10, 0)
   before = max(sank - 10, 0)
-  if past.get(before)?.sank_at is none { to == before } else { to <= before }
-}
-
-spec fn Stance.is_safe_on(self, terrain: Terrain) -> Bool {
-  @herd.is_dry(terrain) and (@busy_for == 0 or terrain.get(@herd.leader) is not some(:bridge(_)))
-}
-
-spec fn is_struggle_sound(sank_at: Tick?, tick: Int, busy_for: Int) -> Bool {
-  if sank_at is some(sank) { 0 < sank <= tick and busy_for > 0 } else { true }
-}
-
-spec fn Game.stands_as(self, stance: Stance) -> Bool {
-  @herd == stance.herd and @busy_for == stance.busy_for and @sank_at == stance.sank_at
+  if past.get(before)?.rest?.sank_at is none { to == before } else { to <= before }
 }
 
 // The past is all that it was before, and then how the herd stood, if that tick has ended.
 spec fn Game.remembers(self, before: Game) -> Bool {
   before.past.size <= @past.size
     and every at in 0..before.past.size { @past[at] == before.past[at] }
-    and if @past.get(before.past.size) is some(stance) { before.stands_as(stance) }
+    and if @past.get(before.past.size) is some(stood) { stood == before.herd }
 }

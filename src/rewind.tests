@@ -15,7 +15,7 @@ test "u cuts a rest short, and the bed stays" {
   game.play([:walk(:east), :leave_bed])
   beds = copy game.record.beds
   game.rewind()
-  expect game.tick == 11 and game.busy_for == 0 and game.herd == game_at(11).herd
+  expect game.tick == 11 and not game.herd.is_resting() and game.herd == game_at(11).herd
   expect game.record.beds == beds and beds.size == 1
 
   game.play([:walk(:east), :leave_bed])
@@ -93,7 +93,7 @@ test "at an age when the herd did several things, u finds it after the last of t
   then = copy game
   game.wait_until(then.tick + 10)
   game.rewind()
-  expect game.tick == then.tick and game.herd == then.herd and game.busy_for == 6
+  expect game.tick == then.tick and game.herd == then.herd and game.herd.rest?.ticks_left == 6
 }
 
 test "a refused u changes only the news, and doesn't finish a rest" {
@@ -108,7 +108,7 @@ test "a refused u changes only the news, and doesn't finish a rest" {
   news: News = if has_none_left { :no_rewinds_left } else { :nothing_to_rewind }
   expected = Game { ..game, news }
   game.rewind()
-  expect game == expected and game.busy_for == 6
+  expect game == expected and game.herd.rest?.ticks_left == 6
 }
 
 test "a game that's over stays over" {
@@ -122,7 +122,9 @@ test "a game that's over stays over" {
 fn copy_to_go_back_to(copies: Map<Int, Game>, from: Int) -> Game {
   tick = max(from - 10, 0)
   for sank in tick - 9..=tick {
-    if copies.get(sank) is some(then) and then.news == :swept_ashore and then.busy_for == 10 {
+    if copies.get(sank) is some(then)
+        and then.news == :swept_ashore
+        and then.herd.rest?.ticks_left == 10 {
       return copy_to_go_back_to(copies, sank)
     }
   }
@@ -141,7 +143,7 @@ test "in random play, u brings back the ground and the herd as they were, and no
     copies[game.tick] = game
     if game.tick < max(from, 1) or rng.below(8) > 0 {
       game.act(match rng.below(20) {
-        _ if game.busy_for > 0 => :wait
+        _ if game.herd.is_resting() => :wait
         0 => :leave_bed
         1..=3 => :use_talent
         else => :walk(Direction.all[rng.below(4)])
@@ -155,7 +157,7 @@ test "in random play, u brings back the ground and the herd as they were, and no
     then = if presses <= 3 { copy_to_go_back_to(copies, now.tick) } else { now }
     game.rewind()
     expect game.tick == then.tick and game.terrain == then.terrain
-    expect game.herd == then.herd and game.busy_for == then.busy_for
+    expect game.herd == then.herd
     expect game.record.beds == now.record.beds and game.talents == now.talents
     expect game.survey().score() == now.survey().score()
     expect game.rewinds_left == max(3 - presses, 0)
@@ -192,7 +194,7 @@ test "at any tick of a game full of sinkings, u goes back past just the struggle
   for seed in 0..4 {
     var game = Game.new(seed), rng = random.new(seed), copies = Map<Int, Game>()
     while game.tick < 500 {
-      if game.busy_for == 0 {
+      if not game.herd.is_resting() {
         doomed = world.Ground.bridge(game.tick + 1)
         if grid.all_points().any(tile => game.terrain.get(tile) == doomed) {
           game.put_herd_on(ground => ground == doomed)
@@ -208,7 +210,7 @@ test "at any tick of a game full of sinkings, u goes back past just the struggle
       var back = copy game
       back.rewind()
       expect back.tick == then.tick and back.rewinds_left == 2
-      expect back.herd == then.herd and back.busy_for == then.busy_for
+      expect back.herd == then.herd
       expect (back.news == :rewound_past_sinking) == (game.tick - back.tick > 10)
       farthest = max(farthest, game.tick - back.tick)
     }

@@ -34,9 +34,9 @@ fn Game.use_talent(edit self) {
   // Each shape has its own.
   claim if (old self).talent() is :unused {
     match @period() {
-      :permian => @talent() is :free_steps(10) and @herd == old @herd and @busy_for == old @busy_for
+      :permian => @talent() is :free_steps(10) and @herd == old @herd
       :triassic => @is_after_dig(old self)
-      :jurassic => @talent() is :ready_to_wade and @herd == old @herd and @busy_for == old @busy_for
+      :jurassic => @talent() is :ready_to_wade and @herd == old @herd
       :cretaceous => @is_after_going_home(old self)
       :paleogene => @is_after_float(old self)
     }
@@ -87,7 +87,7 @@ fn Game.dig(edit self) {
 }
 
 fn Game.wade(edit self, direction: Direction) {
-  proved require @talent() is :ready_to_wade and @busy_for == 0
+  proved require @talent() is :ready_to_wade and @herd.rest is none
 
   shore = far_shore(@terrain, @herd.leader, direction) else {
     @news = :too_far_to_wade
@@ -160,7 +160,7 @@ fn Game.journey_to(edit self, tile: Point, news: News) {
   proved require @talent() is :unused and @terrain.get(tile) is some(:plate(_, _))
 
   @herd.cross_to(tile)
-  @busy_for = ticks_after_journey
+  @herd.rest_for(ticks_after_journey)
   @spend_talent(news)
 }
 
@@ -185,8 +185,6 @@ spec fn Game.is_same_but_for_news(self, before: Game) -> Bool {
   @tick == before.tick
     and @herd == before.herd
     and @record.beds == before.record.beds
-    and @busy_for == before.busy_for
-    and @sank_at == before.sank_at
     and @talents == before.talents
     and @rewinds_left == before.rewinds_left
 }
@@ -204,8 +202,7 @@ spec fn Game.is_wrong_place_for_talent(self) -> Bool {
 spec fn Game.is_after_dig(self, before: Game) -> Bool {
   if not before.has_room_for_bed(before.herd.leader) { return @is_same_but_for_news(before) }
   @talent() is :used
-    and @busy_for == 6
-    and @herd == before.herd
+    and @herd == Herd { ..before.herd, rest: Rest { ticks_left: 6 } }
     and not @has_room_for_bed(@herd.leader)
     and every tile in @herd.followers { not @has_room_for_bed(tile) }
 }
@@ -237,7 +234,9 @@ spec fn Game.is_after_float(self, before: Game) -> Bool {
 }
 
 spec fn Game.rests_from_journey(self) -> Bool {
-  @talent() is :used and @busy_for == 10 and every tile in @herd.followers { tile == @herd.leader }
+  @talent() is :used
+    and @herd.rest_left() == 10
+    and every tile in @herd.followers { tile == @herd.leader }
 }
 
 spec fn Game.is_across(self, coast: Int, tile: Point) -> Bool {

@@ -30,7 +30,7 @@ test "followers that share a tile leave one bed there, and the leader's comes fi
   steps = each(0..5)
   for _ in 0..steps { game.act(:walk(:east)) }
   game.act(:use_talent)
-  expect game.record.beds.size == min(steps + 1, 4) and game.busy_for == 6
+  expect game.record.beds.size == min(steps + 1, 4) and game.herd.rest?.ticks_left == 6
 
   first = game.record.beds[0]
   expect game.terrain.get(game.herd.leader) == some(:plate(first.plate, first.spot))
@@ -73,7 +73,7 @@ test "from every shore, a wade is one step to the first dry tile, over at most s
         var waiting = copy ready
         waiting.herd = Herd { ..Herd.new(ahead[width]), faces_west: way is :west }
         waiting.act(:wait)
-        expect game.herd == waiting.herd and game.busy_for == waiting.busy_for
+        expect game.herd == waiting.herd
         expect game.tick == tick + 1 and game.talent() == :used and game.talents_used() == 1
         if ready.terrain.get(ahead[width]) is some(ground) { landings.push(ground) }
       }
@@ -147,14 +147,16 @@ test "a float ends on the nearest tile across, the northernmost and then western
       expect game.tick == tick
 
       number = coasts.find_where(tiles => tiles.has(from)) else {
-        expect game.herd == Herd.new(from) and game.busy_for == 0
+        expect game.herd == Herd.new(from) and not game.herd.is_resting()
         expect game.talent() == :unused and game.talents_used() == 0
         continue
       }
 
       landed = game.herd.leader
       expect coasts[number ^ 1].has(landed) and game.herd.followers == [landed, landed, landed]
-      expect game.busy_for == 10 and game.talent() == :used and game.talents_used() == 1
+      expect game.herd.rest?.ticks_left == 10
+        and game.talent() == :used
+        and game.talents_used() == 1
       for other in coasts[number ^ 1].filter(tile => tile != landed) {
         if other.steps_to(from) > landed.steps_to(from) { continue }
         expect other.steps_to(from) == landed.steps_to(from)

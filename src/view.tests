@@ -580,12 +580,13 @@ test "u saves a herd that was swept ashore, and the flood warning keeps the news
   var player = Player.new(seed: 14)
   swept = player.press(let_the_ground_sink)
   expect age_and_rewinds(swept) == "176 (3)" and ledger_line(swept, 'C').starts_with("C▸")
-  expect swept.contains("The ground sinks") and player.state.game.busy_for > 0
+  expect swept.contains("The ground sinks") and player.state.game.herd.is_resting()
 
   back = player.press("u")
   current = copy player.state.game
   expect age_and_rewinds(back) == "181 (2)" and back.lines()[news_row].contains(flood_warning)
-  expect current.terrain.get(current.herd.leader) is some(:bridge(_)) and current.busy_for == 0
+  expect current.terrain.get(current.herd.leader) is some(:bridge(_))
+    and not current.herd.is_resting()
 
   ashore = player.press("d")
   expect age_and_rewinds(ashore) == "180 (2)" and ledger_line(ashore, 'C').starts_with("C▸")
@@ -665,7 +666,7 @@ test "whatever the herd is doing, a second left alone is a million years" {
   opening = each(" ", "{wait(94)}t", let_the_ground_sink, " d{wait(301)}t", "ww{wait(464)}t")
   var player = Player.new(seed: 14), rng = random.new(opening.size)
   _ = player.press(opening)
-  expect player.state.game.busy_for > 0
+  expect player.state.game.herd.is_resting()
 
   keys = "wasd  ttu.".char_list()
   for second in 0..40 {
@@ -680,7 +681,7 @@ test "one u saves a herd even after a step or a wait that came too late" {
   var player = Player.new(seed: 14)
   back = player.press("{let_the_ground_sink}{each("d", wait(10), wait(19))}u")
   expect age_and_rewinds(back) == "181 (2)" and back.contains(flood_warning)
-  expect player.state.game.busy_for == 0
+  expect not player.state.game.herd.is_resting()
   player.expect_as_after("{wait(94)}wwaaaa{wait(137)}")
 }
 
@@ -691,7 +692,7 @@ test "just before and just after the struggle ashore, u goes back only five mill
 
   ashore = late.press("{let_the_ground_sink}{wait(20)}u")
   expect age_and_rewinds(ashore) == "171 (2)" and ledger_line(ashore, 'C').starts_with("C▸")
-  expect late.state.game.busy_for == 0
+  expect not late.state.game.herd.is_resting()
 }
 
 // This herd steps onto the strip only as it sinks, so no flood warning hides the news.
@@ -769,7 +770,7 @@ test "a doubled t late in a period leaves the next period's talent unused" {
   current = copy player.state.game
   home = current.record.beds[0]
   expect current.terrain.get(current.herd.leader) == some(:plate(home.plate, home.spot))
-  expect current.busy_for == 0
+  expect not current.herd.is_resting()
   expect player.press("t").contains("The herd floats across rift G")
 }
 
