@@ -3,7 +3,7 @@ part talents, rewind
 
 import ./fossils { Bed, Record }
 import ./grid { Direction, Point }
-import ./herd { Herd, Rest }
+import ./herd { Herd, Rest, Step }
 import ./pangaea
 import ./periods { Period, Tick, last_tick }
 import ./survey { Survey }
@@ -175,23 +175,28 @@ pub fn Game.act(edit self, action: Action) {
   claim @remembers(old self)
 
   asked_in = @period()
-  if action is not :wait {
-    while @herd.is_resting() and not @is_over() {
-      invariant @tick + @herd.rest_left() == old @tick + (old @herd).rest_left()
-      invariant @remembers(old self)
-      invariant @tick > old @tick or @herd == old @herd
-
-      @pass_tick(@herd)
-    }
-  }
-
+  if action is not :wait { @finish_rest() }
   if @is_over() { return }
   match action {
-    :wait => @pass_tick(@herd)
+    :wait => @pass_tick(:stay)
     :walk(direction) => @walk(direction)
     :leave_bed => _ = @leave_bed()
     // The player hasn't been offered a later period's talent yet.
     :use_talent => if @period() == asked_in { @use_talent() }
+  }
+}
+
+// Lets time pass until the herd's rest is over, or the game is.
+fn Game.finish_rest(edit self) {
+  claim @tick == min(old @tick + (old @herd).rest_left(), last_tick)
+  claim @herd.rest is none or @tick == last_tick
+
+  while @herd.is_resting() and not @is_over() {
+    invariant @tick + @herd.rest_left() == old @tick + (old @herd).rest_left()
+    invariant @remembers(old self)
+    invariant @tick > old @tick or @herd == old @herd
+
+    @pass_tick(:stay)
   }
 }
 
@@ -216,7 +221,7 @@ spec fn Game.stands_on_beds_from(self, first: Int) -> Bool {
 pub fn Game.wait_to_the_end(edit self) {
   claim @tick == last_tick and @record.beds == old @record.beds
 
-  while not @is_over() { @pass_tick(@herd) }
+  while not @is_over() { @pass_tick(:stay) }
 }
 
 fn Game.walk(edit self, direction: Direction) {
@@ -247,17 +252,10 @@ fn Game.walk(edit self, direction: Direction) {
     return
   }
 
-  stood = @herd
-  @herd.walk_to(tile)
-
   // A refusal is out of date once the herd has moved on.
   if is_refusal(@news) { @news = :period_began(@period()) }
 
-  match @talent() {
-    :free_steps(1) => @talents[Int(@period())] = :used
-    :free_steps(left) => @talents[Int(@period())] = :free_steps(left - 1)
-    else => @pass_tick(stood)
-  }
+  if @use_free_step() { @herd.walk_to(tile) } else { @pass_tick(:walk_to(tile)) }
 }
 
 table is_refusal(news: News) -> Bool {
@@ -287,13 +285,16 @@ fn Game.leave_bed(edit self) -> Bool {
   true
 }
 
-// `stood` is the herd as it was before the step, if any, that takes this tick.
-fn Game.pass_tick(edit self, take stood: Herd) {
+// Remembers how the herd stands, lets it take its step, and then moves the world on under it.
+fn Game.pass_tick(edit self, step: Step) {
   require @tick < last_tick
-  proved require stood.is_dry(@terrain) and (@herd.rest is none or stood == @herd)
+  proved require step is :stay or @herd.rest is none
+  proved require @terrain.get(@herd.leader_after(step)) is not none
+
+  spec stepped_to = (old @herd).leader_after(step)
 
   // The leader keeps its spot on a plate, and its island. A bridge costs it no time until it sinks.
-  claim match (old @terrain).get(old @herd.leader) {
+  claim match (old @terrain).get(stepped_to) {
     some(:bridge(sinks)) => @tick >= sinks or @herd.rest is none
     ground => @terrain.get(@herd.leader) == ground
   }
@@ -302,7 +303,7 @@ fn Game.pass_tick(edit self, take stood: Herd) {
   claim @tick == old @tick + 1 and @talents == old @talents
 
   // The herd is struggling ashore from when the sea takes its ground until its rest is over.
-  claim if @earth.carry(old @terrain, (old @herd).leader, @tick) returns tile {
+  claim if @earth.carry(old @terrain, stepped_to, @tick) returns tile {
     if @terrain.get(tile) is none {
       @herd.rest?.sank_at == @tick
     } else if (old @herd).rest_left() > 1 {
@@ -313,9 +314,10 @@ fn Game.pass_tick(edit self, take stood: Herd) {
   }
 
   // The tick that ends is added to the past.
-  claim @past == old @past + [old stood]
+  claim @past == old @past + [old @herd]
 
-  @past.push(stood)
+  @past.push(@herd)
+  @herd.take_step(step)
   @tick += 1
   @herd.count_down_rest()
   if news_at(@earth.value, @tick) is some(news) { @news = news }

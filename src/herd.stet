@@ -16,6 +16,9 @@ pub data Herd {
 // ground sank.
 pub data Rest { ticks_left: Size, sank_at: Tick? = none } where ticks_left > 0
 
+// What the herd does with a tick.
+pub type Step = stay | walk_to(Point) | cross_to(Point)
+
 pub fn Herd.new(at: Point) -> Herd {
   Herd { leader: at, followers: List.filled(follower_count, at) }
 }
@@ -28,6 +31,16 @@ pub fn Herd.rest_for(edit self, ticks: Size) { @rest = Rest { ticks_left: ticks 
 pub fn Herd.count_down_rest(edit self) {
   rest = @rest else return
   @rest = if rest.ticks_left > 1 { Rest { ..rest, ticks_left: rest.ticks_left - 1 } } else { none }
+}
+
+pub fn Herd.take_step(edit self, step: Step) {
+  claim @leader == (old self).leader_after(step) and @rest == old @rest
+
+  match step {
+    :stay => {}
+    :walk_to(tile) => @walk_to(tile)
+    :cross_to(tile) => @cross_to(tile)
+  }
 }
 
 pub fn Herd.walk_to(edit self, tile: Point) {
@@ -72,6 +85,13 @@ fn landing(terrain: Terrain, tile: Point) -> Point {
 
 pub spec fn Herd.is_dry(self, terrain: Terrain) -> Bool {
   terrain.get(@leader) is not none and every tile in @followers { terrain.get(tile) is not none }
+}
+
+pub spec fn Herd.leader_after(self, step: Step) -> Point {
+  match step {
+    :stay => @leader
+    :walk_to(tile) | :cross_to(tile) => tile
+  }
 }
 
 pub spec fn Herd.rest_left(self) -> Int { @rest?.ticks_left else 0 }

@@ -63,6 +63,13 @@ fn Game.spend_talent(edit self, news: News, left: Talent = :used) {
   @news = news
 }
 
+// Returns false if the herd has no free step.
+fn Game.use_free_step(edit self) -> Bool {
+  :free_steps(left) = @talent() else return false
+  @talents[Int(@period())] = if left > 1 { :free_steps(left - 1) } else { :used }
+  true
+}
+
 fn Game.dig(edit self) {
   proved require @talent() is :unused
   claim @record.beds.size <= (old @record.beds).size + 1 + @herd.followers.size
@@ -94,11 +101,9 @@ fn Game.wade(edit self, direction: Direction) {
     return
   }
 
-  stood = @herd
-  @herd.cross_to(shore)
   @talents[Int(@period())] = :used
   @news = :waded
-  @pass_tick(stood)
+  @pass_tick(:cross_to(shore))
 }
 
 // The first dry tile straight ahead, if it's near enough to wade to.
