@@ -1,35 +1,17 @@
-// A Session runs the view with no terminal.
 import clock { FakeRandom }
 import random
 import ./bot
 import ./periods { Period }
+import ./players { Player, let_the_ground_sink, wait, walk_onto_a_strip }
 import ./portraits
-
-type Player { state: App, session: ui.Session }
-
-fn Player.new(seed: Int = 1) -> Player {
-  var player = Player { state: App.new(seed, :playing), session: ui.Session.new((80, 24)) }
-  _ = player.look()
-  player
+import ./screens {
+  age, flood_warning, headline, keys_line, ledger_line, news_line, panel_line, rewinds_left,
+  score_line, talent_line,
 }
 
-fn Player.frame(edit self) -> Frame {
-  @session.render((edit provider) => with ui.View = edit provider { show(edit @state) })
-}
+fn age_and_talent(screen: Str) -> (Int?, Text) { (age(screen), talent_line(screen)) }
 
-fn Player.look(edit self) -> Text { @frame().text() }
-
-fn Player.press(edit self, keys: Str) -> Text {
-  @session.send_keys(keys)
-  @look()
-}
-
-fn Player.idle(edit self, time: Duration) {
-  for _ in 0..time.ms() / 50 {
-    @session.advance(50ms)
-    _ = @look()
-  }
-}
+fn age_and_rewinds(screen: Str) -> (Int?, Int?) { (age(screen), rewinds_left(screen)) }
 
 test "the herd walks by the arrows, WASD or HJKL" {
   var player = Player.new()
@@ -41,7 +23,7 @@ test "the herd walks by the arrows, WASD or HJKL" {
 test "a million years go by each second, and a step isn't charged twice" {
   var player = Player.new()
   player.idle(2400ms)
-  expect player.look().contains("297 million")
+  expect age(player.look()) == 297
 
   _ = player.press("d")
   player.idle(400ms)
@@ -74,18 +56,15 @@ test "the herd has each period's own shape, on the map and in its portrait, from
   expect shown.contains("{mark} {name}")
 
   for row, line in portraits.draw(period, faces_west).text().lines() {
-    beside_map = shown.lines()[1 + row].pad_end(screen_columns).char_list()[panel_column..]
-    expect beside_map == line.pad_end(panel.width).char_list()
+    expect panel_line(shown, row) == line.pad_end(panel.width)
   }
 }
-
-const flood_warning = "The sea is washing over"
 
 // The strip is one tile long, so its ≈≈ is all under the leader.
 test "a herd that hides the whole of a sinking strip is still warned" {
   var player = Player.new()
-  _ = player.press(".".repeat(123) + "wwww")
-  expect player.press(".".repeat(17)).contains(flood_warning)
+  _ = player.press("{wait(123)}wwww")
+  expect player.press(wait(17)).contains(flood_warning)
   expect player.press(".").contains("The ground sinks under the herd!")
 }
 
@@ -115,9 +94,6 @@ test "the clock stops while the terminal is too small" {
   player.idle(1s)
   expect player.state.game.tick == 0
 }
-
-// Plays these keys, and then skips to the geologist.
-fn Player.finish(edit self, keys: Str) -> Text { @press("{keys}pg") }
 
 test "at the end, the geologist shows each join and then the score" {
   var player = Player.new()
@@ -174,14 +150,14 @@ test "keys that were meant for the herd don't skip the ending" {
 test "after the score, the same world can be played afresh" {
   var player = Player.new()
   _ = player.finish("ss s ")
-  expect player.press("\rr").contains("299 million")
+  expect age(player.press("\rr")) == 299
   expect player.state.seed == 1 and player.state.game.record.beds.is_empty()
 }
 
 test "after the score, n starts a random world" {
   var player = Player.new(seed: 100_000)
   _ = player.finish("")
-  expect player.press("\rn").contains("299 million") and player.state.seed < 100_000
+  expect age(player.press("\rn")) == 299 and player.state.seed < 100_000
 }
 
 table key_for(action: game.Action) -> Str {
@@ -234,21 +210,11 @@ test "one stray q doesn't throw a game away" {
   expect player.session.has_quit()
 }
 
-fn panel_line(screen: Str, row: Int) -> Text {
-  line = screen.lines()[1 + row]
-  line.pad_end(screen_columns).char_list()[panel_column..].map(cell => "{cell}").join("")
-}
-
-// The line of either ledger for the rift with this letter.
-fn ledger_line(screen: Str, rift: Char) -> Text {
-  panel_line(screen, panel.ledger_row + Int(rift) - Int('A'))
-}
-
 test "capitals walk, and pause, as small letters do" {
   var capital = Player.new(seed: 14), small = Player.new(seed: 14)
   shown = capital.press("WW SSDD P")
   expect shown == small.press("ww ssdd p")
-  expect shown.contains("Paused") and shown.contains("293 million")
+  expect shown.contains("Paused") and age(shown) == 293
   for line in [ledger_line(shown, 'D'), ledger_line(shown, 'G')] {
     expect line.count("▲") == 1 and line.contains("✗")
   }
@@ -257,7 +223,7 @@ test "capitals walk, and pause, as small letters do" {
 test "P, G and Enter lead to the score, and R starts the world again" {
   var player = Player.new(seed: 14)
   expect player.press("PG\r").contains("0 of 20 coasts rejoined, 20 with no match.")
-  expect player.press("R").contains("299 million") and player.state.seed == 14
+  expect age(player.press("R")) == 299 and player.state.seed == 14
 }
 
 test "every letter does the same, capital or small, on every screen" {
@@ -266,8 +232,8 @@ test "every letter does the same, capital or small, on every screen" {
   _ = start.press("d " + each("", "?", "?\t", "p", "pg", "pg\r"))
   for size in [(80, 24), (60, 20)] {
     for letter in "abcdefghijklmnopqrstuvwxyz".chars {
-      var small = Player { state: start.state, session: ui.Session.new(size) }
-      var capital = Player { state: start.state, session: ui.Session.new(size) }
+      var small = Player.seated_at(start.state, size)
+      var capital = Player.seated_at(start.state, size)
 
       // Both get the same random world from n.
       with Random = FakeRandom.new() { _ = small.press("{letter}") }
@@ -295,7 +261,7 @@ test "a sixth bed turns a coast's marks into counts" {
 
 test "a crowded coast shows each period's count, in play and in the geologist's ledger" {
   var player = Player.new(seed: 14)
-  for keys in [five_beds + ".".repeat(80) + "dw ", "pg", "\r"] {
+  for keys in ["{five_beds}{wait(80)}dw ", "pg", "\r"] {
     expect ledger_line(player.press(keys), 'I').contains("│51··· ")
   }
 
@@ -304,7 +270,7 @@ test "a crowded coast shows each period's count, in play and in the geologist's 
 
 test "the geologist comes by itself when time runs out" {
   var player = Player.new()
-  _ = player.press(".".repeat(periods.last_tick - 1))
+  _ = player.press(wait(periods.last_tick - 1))
   player.idle(600ms)
   expect player.look().contains("The geologist")
 }
@@ -331,29 +297,21 @@ test "any keys at any size lead to a score" {
   expect player.press("\r").contains("{player.state.game.survey().score()} of 20 coasts rejoined")
 }
 
-fn wait(ticks: Size) -> Text { ".".repeat(ticks) }
-
-// The age, and the line under the period's name.
-fn age_and_talent(screen: Str) -> Text {
-  age = panel_line(screen, -1).cut(' ').0
-  "{age}, {panel_line(screen, 7).trim()}"
-}
-
 test "Sailbacks bask for ten free steps, just once" {
   var player = Player.new(seed: 14)
-  expect age_and_talent(player.look()) == "299, t bask"
+  expect age_and_talent(player.look()) == (299, "t bask")
   expect player.press("t").contains("The herd basks")
-  expect age_and_talent(player.press("ddd")) == "299, free steps: 7"
-  expect age_and_talent(player.press("ddaaaaa")) == "299, talent used"
+  expect age_and_talent(player.press("ddd")) == (299, "free steps: 7")
+  expect age_and_talent(player.press("ddaaaaa")) == (299, "talent used")
   expect player.press("t").contains("The Sailbacks have used their talent already.")
-  expect age_and_talent(player.press("da")) == "298, talent used"
+  expect age_and_talent(player.press("da")) == (298, "talent used")
   expect not player.look().contains("already")
 }
 
 test "free steps are lost when the Permian ends" {
   var player = Player.new(seed: 14)
-  expect age_and_talent(player.press("T{wait(93)}")) == "253, free steps: 10"
-  expect age_and_talent(player.press(".da")) == "251, t dig"
+  expect age_and_talent(player.press("T{wait(93)}")) == (253, "free steps: 10")
+  expect age_and_talent(player.press(".da")) == (251, "t dig")
 }
 
 test "free steps don't hold back the clock, however often they come" {
@@ -363,12 +321,12 @@ test "free steps don't hold back the clock, however often they come" {
     player.idle(300ms)
   }
 
-  expect age_and_talent(player.look()) == "296, free steps: 1"
+  expect age_and_talent(player.look()) == (296, "free steps: 1")
 }
 
 test "the row of keys names t and u, and still fits" {
   var player = Player.new()
-  expect player.look().lines()[keys_row].trim()
+  expect keys_line(player.look())
     == "arrows walk  space leave a bed  t talent  u back (3)  . wait  ? help  p pause"
 }
 
@@ -392,19 +350,20 @@ test "Tuskers dig four beds for one bed's rest" {
   expect ledger_line(shown, 'G').contains("     │▼▼▼  ") and player.beds_inland() == "▼"
   expect shown.contains("leaves 4 beds.")
   expect player.press(" ").contains("There's a bed here already.")
-  expect age_and_talent(player.look()) == "247, talent used"
+  expect age_and_talent(player.look()) == (247, "talent used")
 }
 
 test "nobody digs while the leader is on a bridge" {
   var player = Player.new(seed: 14)
-  expect player.press("{wait(94)}wwaaaat").contains("This ground won't last.")
-  expect age_and_talent(player.look()) == "249, t dig" and player.state.game.record.beds.is_empty()
+  expect player.press("{walk_onto_a_strip}t").contains("This ground won't last.")
+  expect age_and_talent(player.look()) == (249, "t dig")
+    and player.state.game.record.beds.is_empty()
 }
 
 test "if a rest runs on into the Triassic, it takes a second t to get the Tuskers' talent" {
   var player = Player.new(seed: 14)
-  expect player.press("ww{wait(88)} t").lines()[news_row].contains("It's the Triassic")
-  expect age_and_talent(player.look()) == "251, t dig"
+  expect news_line(player.press("ww{wait(88)} t")).contains("It's the Triassic")
+  expect age_and_talent(player.look()) == (251, "t dig")
   expect ledger_line(player.press("at"), 'G').contains("     │▲▼   ")
   expect player.beds_inland() == "▼▼"
 }
@@ -414,13 +373,13 @@ test "Longnecks can't wade ten tiles, but can then wade five, just once" {
   expect player.press("sdd{wait(193)}t").contains("The herd is ready to wade.")
   refused = player.press("d")
   expect refused.contains("too far to wade") and ledger_line(refused, 'E').starts_with("E▸")
-  expect age_and_talent(refused) == "201, ready to wade"
+  expect age_and_talent(refused) == (201, "ready to wade")
   expect not player.press("s").contains("too far to wade")
 
   shore = player.state.game.herd.leader
   crossed = player.press("d")
   expect crossed.contains("wades across") and ledger_line(crossed, 'I').starts_with("I▸")
-  expect age_and_talent(crossed) == "200, talent used"
+  expect age_and_talent(crossed) == (200, "talent used")
   expect player.press("a").contains("Stout reptiles don't swim.")
   expect player.state.game.herd.leader == grid.Point { ..shore, x: shore.x + 6 }
 }
@@ -431,7 +390,7 @@ test "Hornfaces go home to the first bed, and rest for five million years" {
   expect shown.contains("The herd goes home") and shown.contains("Ψz")
   expect ledger_line(shown, 'I').starts_with("I▸     │▲    ")
   expect player.press(" ").contains("There's a bed here already.")
-  expect age_and_talent(player.look()) == "140, talent used"
+  expect age_and_talent(player.look()) == (140, "talent used")
 }
 
 test "Hornfaces stay where they are if they have no home, or are on it" {
@@ -440,7 +399,7 @@ test "Hornfaces stay where they are if they have no home, or are on it" {
   _ = player.press(keys)
   before = copy player.state.game.herd
   expect player.press("t").contains(reason) and player.state.game.herd == before
-  expect age_and_talent(player.look()) == "145, t go home"
+  expect age_and_talent(player.look()) == (145, "t go home")
   expect not player.press("d").contains(reason)
 }
 
@@ -448,7 +407,7 @@ test "Domeshells float to the other coast, and can rejoin a rift whose bridge is
   var player = Player.new(seed: 14)
   expect player.press("ww{wait(464)} t").contains("The herd floats across rift G")
   shown = player.press(" ")
-  expect age_and_talent(shown) == "58, talent used"
+  expect age_and_talent(shown) == (58, "talent used")
   expect ledger_line(shown, 'G').starts_with("G▸●    │●     ✓")
 
   current = player.state.game
@@ -461,16 +420,16 @@ test "Domeshells don't float from inland" {
   _ = player.press(wait(466))
   before = copy player.state.game.herd
   expect player.press("t").contains("only float from a coast") and player.state.game.herd == before
-  expect age_and_talent(player.look()) == "66, t float"
+  expect age_and_talent(player.look()) == (66, "t float")
   expect not player.press("d").contains("only float")
 }
 
 test "under the score is the number of talents used, and r and n give them back" {
   var player = Player.new(seed: 14)
   shown = player.press("ww{wait(464)} t pg\r")
-  expect panel_line(shown, 6).trim() == "Score 2 of 20"
-  expect panel_line(shown, 7).trim() == "Talents used: 1"
-  expect age_and_talent(player.press(each("r", "n"))) == "299, t bask"
+  expect score_line(shown) == "Score 2 of 20"
+  expect talent_line(shown) == "Talents used: 1"
+  expect age_and_talent(player.press(each("r", "n"))) == (299, "t bask")
   expect player.finish("").contains("Talents used: 0")
 }
 
@@ -521,18 +480,11 @@ test "a talent's news doesn't hide the warning of a sinking strip" {
   expect player.state.game.news == :ground_wont_last and shown.contains(flood_warning)
 }
 
-// The age, and how many times the clock can still be turned back.
-fn age_and_rewinds(screen: Str) -> Text {
-  age = panel_line(screen, -1).cut(' ').0
-  left = screen.lines()[keys_row].cut_text("u back ").1 else panic("the row of keys has no u")
-  "{age} {left.cut(' ').0}"
-}
-
 // Expects all that's above the news to be as in a game of only these keys.
 fn Player.expect_as_after(edit self, keys: Str) {
   var other = Player.new(@state.seed)
   (shown, expected) = (@look(), other.press(keys))
-  expect shown.lines()[..news_row] == expected.lines()[..news_row]
+  expect shown.lines()[..screens.news_row] == expected.lines()[..screens.news_row]
   expect @state.game.herd == other.state.game.herd
 }
 
@@ -541,11 +493,11 @@ test "u is refused at the start, and soon after it goes back as far as it can" {
   start = player.state.game.herd.leader
   refused = player.press("u")
   expect refused.contains("can't go back beyond the start")
-  expect age_and_rewinds(refused) == "299 (3)"
+  expect age_and_rewinds(refused) == (299, 3)
   expect not player.press("ddd").contains("can't go back")
 
   shown = player.press("u")
-  expect shown.contains("as far as it can") and age_and_rewinds(shown) == "299 (2)"
+  expect shown.contains("as far as it can") and age_and_rewinds(shown) == (299, 2)
   expect player.state.game.herd.leader == start
   expect player.state.game.herd.followers == [start, start, start]
 }
@@ -553,7 +505,7 @@ test "u is refused at the start, and soon after it goes back as far as it can" {
 test "u turns the clock back five million years, and the map and the panel with it" {
   var player = Player.new(seed: 14)
   shown = player.press("{wait(20)}dddd{each("u", "U")}")
-  expect shown.contains("turns back five million years") and age_and_rewinds(shown) == "292 (2)"
+  expect shown.contains("turns back five million years") and age_and_rewinds(shown) == (292, 2)
   player.expect_as_after(wait(14))
 }
 
@@ -561,7 +513,7 @@ test "u can go back to the middle of a walk" {
   var player = Player.new(seed: 14)
   start = player.state.game.herd.leader
   shown = player.press("dddd{wait(8)}u")
-  expect age_and_rewinds(shown) == "298 (2)" and ledger_line(shown, 'D').starts_with("D▸")
+  expect age_and_rewinds(shown) == (298, 2) and ledger_line(shown, 'D').starts_with("D▸")
   expect shown.contains("▲@")
   expect player.state.game.herd.leader == grid.Point { ..start, x: start.x + 2 }
   player.expect_as_after("dd")
@@ -569,40 +521,40 @@ test "u can go back to the middle of a walk" {
 
 test "a fourth u is refused, and r and n give all three back" {
   var player = Player.new(seed: 14)
-  expect age_and_rewinds(player.press("{wait(60)}uuu")) == "284 (0)"
+  expect age_and_rewinds(player.press("{wait(60)}uuu")) == (284, 0)
   refused = player.press("u")
-  expect refused.contains("three times already") and age_and_rewinds(refused) == "284 (0)"
+  expect refused.contains("three times already") and age_and_rewinds(refused) == (284, 0)
   if each(false, true) { expect not player.press("d").contains("three times already") }
-  expect age_and_rewinds(player.press("pg\r{each("r", "n")}")) == "299 (3)"
+  expect age_and_rewinds(player.press("pg\r{each("r", "n")}")) == (299, 3)
 }
 
 test "u saves a herd that was swept ashore, and the flood warning keeps the news line" {
   var player = Player.new(seed: 14)
   swept = player.press(let_the_ground_sink)
-  expect age_and_rewinds(swept) == "176 (3)" and ledger_line(swept, 'C').starts_with("C▸")
+  expect age_and_rewinds(swept) == (176, 3) and ledger_line(swept, 'C').starts_with("C▸")
   expect swept.contains("The ground sinks") and player.state.game.herd.is_resting()
 
   back = player.press("u")
   current = copy player.state.game
-  expect age_and_rewinds(back) == "181 (2)" and back.lines()[news_row].contains(flood_warning)
+  expect age_and_rewinds(back) == (181, 2) and back.lines()[news_row].contains(flood_warning)
   expect current.terrain.get(current.herd.leader) is some(:bridge(_))
     and not current.herd.is_resting()
 
   ashore = player.press("d")
-  expect age_and_rewinds(ashore) == "180 (2)" and ledger_line(ashore, 'C').starts_with("C▸")
+  expect age_and_rewinds(ashore) == (180, 2) and ledger_line(ashore, 'C').starts_with("C▸")
 }
 
 test "u can go back into a rest, which the next step first finishes" {
   var player = Player.new(seed: 14)
   shown = player.press("ww {wait(12)}u")
-  expect age_and_rewinds(shown) == "297 (2)" and ledger_line(shown, 'G').starts_with("G▸")
+  expect age_and_rewinds(shown) == (297, 2) and ledger_line(shown, 'G').starts_with("G▸")
   expect shown.contains("▲z")
-  expect age_and_rewinds(player.press("a")) == "295 (2)"
+  expect age_and_rewinds(player.press("a")) == (295, 2)
 }
 
 test "u does nothing in a pause or in the help" {
   var player = Player.new(seed: 14)
-  expect age_and_rewinds(player.press("{wait(20)}pup?u\r")) == "289 (3)"
+  expect age_and_rewinds(player.press("{wait(20)}pup?u\r")) == (289, 3)
 }
 
 test "u does nothing once the game is over" {
@@ -637,17 +589,14 @@ test "u neither costs nor earns points" {
   expect player.press("\r").contains("2 of 20 coasts rejoined, 18 with no match.")
 }
 
-// In world 14, these keys leave the herd on a strip until it sinks, 176 million years ago.
-const let_the_ground_sink: Text = "{wait(94)}wwaaaa{wait(147)}"
-
 test "a herd that's left alone for a moment after a sinking can still be saved" {
   var player = Player.new(seed: 14)
   _ = player.press(let_the_ground_sink)
   player.idle(1700ms)
-  expect age_and_rewinds(player.look()) == "174 (3)" and player.look().contains("zΓ")
+  expect age_and_rewinds(player.look()) == (174, 3) and player.look().contains("zΓ")
 
   back = player.press("u")
-  expect age_and_rewinds(back) == "179 (2)" and back.contains(flood_warning)
+  expect age_and_rewinds(back) == (179, 2) and back.contains(flood_warning)
   expect player.state.game.terrain.get(player.state.game.herd.leader) is some(:bridge(_))
 }
 
@@ -655,10 +604,10 @@ test "a bed's rest takes three seconds, unless a step finishes it" {
   var patient = Player.new(seed: 14), hasty = Player.new(seed: 14)
   _ = patient.press("ww ")
   patient.idle(1200ms)
-  expect patient.look().contains("297 million") and patient.look().contains("▲z")
+  expect age(patient.look()) == 297 and patient.look().contains("▲z")
   patient.idle(2s)
-  expect patient.look().contains("295 million") and patient.look().contains("▲@")
-  expect hasty.press("ww s").contains("295 million")
+  expect age(patient.look()) == 295 and patient.look().contains("▲@")
+  expect age(hasty.press("ww s")) == 295
 }
 
 test "whatever the herd is doing, a second left alone is a million years" {
@@ -680,45 +629,41 @@ test "whatever the herd is doing, a second left alone is a million years" {
 test "one u saves a herd even after a step or a wait that came too late" {
   var player = Player.new(seed: 14)
   back = player.press("{let_the_ground_sink}{each("d", wait(10), wait(19))}u")
-  expect age_and_rewinds(back) == "181 (2)" and back.contains(flood_warning)
+  expect age_and_rewinds(back) == (181, 2) and back.contains(flood_warning)
   expect not player.state.game.herd.is_resting()
-  player.expect_as_after("{wait(94)}wwaaaa{wait(137)}")
+  player.expect_as_after("{walk_onto_a_strip}{wait(137)}")
 }
 
 test "just before and just after the struggle ashore, u goes back only five million years" {
   var early = Player.new(seed: 14), late = Player.new(seed: 14)
   on_strip = early.press("{let_the_ground_sink}{wait(7)}u")
-  expect age_and_rewinds(on_strip) == "177 (2)" and on_strip.contains(flood_warning)
+  expect age_and_rewinds(on_strip) == (177, 2) and on_strip.contains(flood_warning)
 
   ashore = late.press("{let_the_ground_sink}{wait(20)}u")
-  expect age_and_rewinds(ashore) == "171 (2)" and ledger_line(ashore, 'C').starts_with("C▸")
+  expect age_and_rewinds(ashore) == (171, 2) and ledger_line(ashore, 'C').starts_with("C▸")
   expect not late.state.game.herd.is_resting()
 }
 
 // This herd steps onto the strip only as it sinks, so no flood warning hides the news.
 test "the news tells when u has gone back to before a sinking" {
   var player = Player.new(seed: 14)
-  expect player.press("{wait(94)}wwaaaa{wait(136)}d{wait(9)}a").contains("The ground sinks")
+  expect player.press("{walk_onto_a_strip}{wait(136)}d{wait(9)}a").contains("The ground sinks")
   back = player.press("du")
-  expect age_and_rewinds(back) == "181 (2)" and ledger_line(back, 'C').starts_with("C▸")
+  expect age_and_rewinds(back) == (181, 2) and ledger_line(back, 'C').starts_with("C▸")
   expect back.contains("The clock turns back to five million years before the ground sank.")
 }
 
 test "once play has begun, q in the help goes to the pause" {
   var player = Player.new(seed: 14)
   expect player.press("ww {each("?", "?\t", "p?")}").contains("F O S S I L")
-  row = copy player.look().lines()[keys_row]
+  row = keys_line(player.look())
   shown = player.press("q")
-  expect not player.session.has_quit() and row.trim().ends_with("q pause")
-  expect shown.contains("Paused") and shown.contains("298 million")
+  expect not player.session.has_quit() and row.ends_with("q pause")
+  expect shown.contains("Paused") and age(shown) == 298
   expect ledger_line(shown, 'G').count("▲") == 1
 
   _ = player.press("q")
   expect player.session.has_quit()
-}
-
-fn Player.at_title() -> Player {
-  Player { state: App.new(14), session: ui.Session.new((80, 24)) }
 }
 
 test "before play has begun, one q quits from either page of the help" {
@@ -732,9 +677,9 @@ test "a q just after time runs out skips to the score" {
   var player = Player.new(seed: 14)
   _ = player.press("ww {wait(549)}")
   player.idle(1s)
-  row = copy player.look().lines()[keys_row]
+  row = keys_line(player.look())
   shown = player.press("q")
-  expect not player.session.has_quit() and row.trim() == "enter or q skip to the score"
+  expect not player.session.has_quit() and row == "enter or q skip to the score"
   expect shown.contains("0 of 20 coasts rejoined, 20 with no match.")
 
   _ = player.press("q")
@@ -748,10 +693,10 @@ test "whatever keys came before, q quits just where that's safe, and where the r
     shown = player.look()
     if shown.contains("space leave a bed") { has_played = true }
     is_safe = not has_played or shown.contains("Paused") or shown.contains("coasts rejoined")
-    expect shown.lines()[keys_row].contains("q quit") == is_safe
+    expect keys_line(shown).contains("q quit") == is_safe
 
     for columns in [80, 79] {
-      var other = Player { state: player.state, session: ui.Session.new((columns, 24)) }
+      var other = Player.seated_at(player.state, (columns, 24))
       after = other.press("q")
       expect other.session.has_quit() == (is_safe or columns < 80)
       if not other.session.has_quit() {
@@ -766,7 +711,7 @@ test "whatever keys came before, q quits just where that's safe, and where the r
 
 test "a doubled t late in a period leaves the next period's talent unused" {
   var player = Player.new(seed: 14)
-  expect age_and_talent(player.press("ww ss{wait(450)}tt")) == "64, t float"
+  expect age_and_talent(player.press("ww ss{wait(450)}tt")) == (64, "t float")
   current = copy player.state.game
   home = current.record.beds[0]
   expect current.terrain.get(current.herd.leader) == some(:plate(home.plate, home.spot))
@@ -777,15 +722,7 @@ test "a doubled t late in a period leaves the next period's talent unused" {
 test "a pause shows its own line, even on a sinking strip" {
   var player = Player.new(seed: 14)
   expect player.press("{let_the_ground_sink}u").contains(flood_warning)
-  expect player.press("p").lines()[news_row].contains("Paused")
-}
-
-fn news_line(screen: Str) -> Text { screen.lines()[news_row].trim() }
-
-// The part of the top row that's above the map.
-fn headline(screen: Str) -> Text {
-  cells = screen.lines()[0].char_list()[..panel_column]
-  cells.map(cell => "{cell}").join("").trim()
+  expect news_line(player.press("p")).contains("Paused")
 }
 
 test "the news tells whether a bed is inland or beside a rift" {
@@ -821,7 +758,7 @@ test "a bridge's countdown is ash, then sand once its rift opens, and red from 2
 
   var player = Player.new(seed: 14)
   _ = player.press(wait(ticks))
-  rift_a = player.frame().runs()[1 + panel.ledger_row]
+  rift_a = player.frame().runs()[screens.panel_row + panel.ledger_row]
   countdown = rift_a.last() else panic("the line is empty")
   expect countdown.text.trim() == years and countdown.style.color == color
 }
@@ -833,7 +770,7 @@ test "the geologist first counts the beds, and then gives a rejoined rift two po
   expect news_line(found) == "The herd is long gone, but its fossils are where it left them."
 
   shown = player.press("\r")
-  expect panel_line(shown, 6).trim() == "Score 2 of 20"
+  expect score_line(shown) == "Score 2 of 20"
   expect headline(shown) == "“A curious coincidence. I shall put it in a footnote.”"
   expect ledger_line(shown, 'G').trim() == "G ▲    │▲     ✓ +2"
 }
@@ -843,7 +780,7 @@ test "the geologist's ledger names a tie, which scores nothing" {
   _ = player.finish("ww w sssdd ")
   shown = player.press("\r")
   expect ledger_line(shown, each('D', 'G')).trim().ends_with("= tie")
-  expect panel_line(shown, 6).trim() == "Score 0 of 20"
+  expect score_line(shown) == "Score 0 of 20"
   expect headline(shown) == "“It seems that the continents have never moved.”"
 }
 
@@ -865,7 +802,7 @@ test "the higher the score, the bolder the geologist's remark" {
     _ = player.finish(keys)
     shown = player.press("\r")
     expect player.state.game.record.beds.size == beds
-    expect panel_line(shown, 6).trim() == "Score {score} of 20" and headline(shown) == remark
+    expect score_line(shown) == "Score {score} of 20" and headline(shown) == remark
   }
 }
 
