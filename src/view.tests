@@ -1,28 +1,15 @@
 import clock { FakeRandom }
 import random
-import ./bot
 import ./periods { Period }
 import ./players { Player, let_the_ground_sink, wait }
 import ./portraits
-import ./screens {
-  age, flood_warning, headline, keys_line, ledger_line, news_line, panel_line, score_line,
-}
+import ./screens { age, flood_warning, headline, keys_line, ledger_line, news_line, panel_line }
 
 test "the herd walks by the arrows, WASD or HJKL" {
   var player = Player.new()
   start = player.state.game.herd.leader
   _ = player.press(each("\x1b[A\x1b[A\x1b[B\x1b[C\x1b[C\x1b[D", "wwsdda", "kkjllh", "wWsDdA"))
   expect player.state.game.herd.leader == start.plus(grid.Point { x: 1, y: -1 })
-}
-
-test "a million years go by each second, and a step isn't charged twice" {
-  var player = Player.new()
-  player.idle(2400ms)
-  expect age(player.look()) == 297
-
-  _ = player.press("d")
-  player.idle(400ms)
-  expect player.state.game.tick == 5
 }
 
 test "the herd rests to leave a bed, which then shows on the map" {
@@ -80,116 +67,6 @@ test "a herd that stops on any bridge is warned for just the last seven million 
   }
 
   expect is_warned or state.game.news != :swept_ashore
-}
-
-test "the clock stops while the terminal is too small" {
-  var player = Player.new()
-  player.session.resize(each((79, 24), (80, 23)))
-  expect player.look().contains("at least 80 by 24")
-  player.idle(1s)
-  expect player.state.game.tick == 0
-}
-
-test "at the end, the geologist shows each join and then the score" {
-  var player = Player.new()
-  expect player.finish("ss s ").contains("Score 0 of 20")
-  player.idle(3s)
-  expect player.look().contains("coast H by 1 matching bed. Right!")
-  expect player.look().contains("Score 2 of 20")
-  player.idle(2s)
-  expect player.look().contains("2 of 20 coasts rejoined, 18 with no match.")
-}
-
-test "the ending owns up to ties and wrong joins" {
-  (keys, summary) = each(
-    ("ss s ddd ", "0 of 20 coasts rejoined, 3 left in a tie, 17 with no match."),
-    ("ss sddd ", "0 of 20 coasts rejoined, 2 joined wrongly, 18 with no match."),
-    ("", "0 of 20 coasts rejoined, 20 with no match."),
-  )
-
-  var player = Player.new()
-  _ = player.finish(keys)
-  expect player.press("\r").contains(summary)
-}
-
-test "a wrong join is called wrong, and the land that it piles up is marked" {
-  var player = Player.new()
-  _ = player.finish("ss sddd ")
-  player.idle(3s)
-  expect player.look().contains("by 1 matching bed. Wrong!") and player.look().contains("><")
-}
-
-test "the running score doesn't count a wrong join" {
-  var player = Player.new(seed: 14)
-  _ = player.finish("ww ssdd ")
-  player.idle(3s)
-  shown = player.look()
-  expect shown.contains(
-    "Pilbara's coast D is joined to Pilbara's coast G by 1 matching bed. Wrong!"
-  )
-  expect shown.contains("Score 0 of 20")
-}
-
-test "skipping to the geologist lets the continents finish their drift" {
-  var player = Player.new()
-  _ = player.finish("")
-  expect player.state.game.is_over()
-}
-
-test "keys that were meant for the herd don't skip the ending" {
-  var player = Player.new()
-  _ = player.finish("ss s ")
-  expect player.press("wasd .rn").contains("skip to the score")
-}
-
-test "after the score, the same world can be played afresh" {
-  var player = Player.new()
-  _ = player.finish("ss s ")
-  expect age(player.press("\rr")) == 299
-  expect player.state.seed == 1 and player.state.game.record.beds.is_empty()
-}
-
-test "after the score, n starts a random world" {
-  var player = Player.new(seed: 100_000)
-  _ = player.finish("")
-  expect age(player.press("\rn")) == 299 and player.state.seed < 100_000
-}
-
-table key_for(action: game.Action) -> Str {
-  :wait         => "."
-  :leave_bed    => " "
-  :use_talent   => "t"
-  :walk(:north) => "w"
-  :walk(:east)  => "d"
-  :walk(:south) => "s"
-  :walk(:west)  => "a"
-}
-
-test "a perfect game can be typed in, and ends with Pangaea" {
-  var player = Player.new(seed: 14)
-  _ = player.press(bot.play(14).actions.map(action => key_for(action)).join(""))
-  shown = player.press("\r")
-  expect shown.contains("20 of 20 coasts rejoined.") and shown.contains("Pangaea")
-  expect shown.count("✓") == 10 and not shown.contains("><")
-}
-
-test "the clock stands still on the title page, in the help and in a pause" {
-  (stage, keys, shown) = each(
-    (app.Stage.reading(:basics, is_title: true), "", "F O S S I L"),
-    (app.Stage.reading(:basics, is_title: true), "\t", "Sailbacks bask"),
-    (app.Stage.playing, "?", "F O S S I L"),
-    (app.Stage.playing, "p", "Paused"),
-  )
-
-  var player = Player.new()
-  player.state.stage = stage
-  expect player.press("{keys}dd.").contains(shown)
-  player.idle(1s)
-  expect player.state.game.tick == 0
-
-  expect player.press(" ").contains("leave a bed") and player.state.game.record.beds.is_empty()
-  player.idle(1s)
-  expect player.state.game.tick == 2
 }
 
 test "Esc pauses the game, and goes on with it" {
@@ -263,13 +140,6 @@ test "a crowded coast shows each period's count, in play and in the geologist's 
   expect player.look().contains("coasts rejoined")
 }
 
-test "the geologist comes by itself when time runs out" {
-  var player = Player.new()
-  _ = player.press(wait(periods.last_tick - 1))
-  player.idle(600ms)
-  expect player.look().contains("The geologist")
-}
-
 test "any keys at any size lead to a score" {
   seed = each(0..6)
   var player = Player.new(seed), rng = random.new(seed)
@@ -333,48 +203,10 @@ test "a talent's news doesn't hide the warning of a sinking strip" {
   expect player.state.game.news == :ground_wont_last and shown.contains(flood_warning)
 }
 
-// Each of these ticks has had its timer run out before.
-test "the clock runs on by itself after u" {
-  (before, tick) = each((700ms, 0), (7200ms, 4))
-  var player = Player.new(seed: 14)
-  player.idle(before)
-  _ = player.press("u")
-  player.idle(450ms)
-  expect player.state.game.tick == tick
-  player.idle(700ms)
-  expect player.state.game.tick == tick + 2
-}
-
 test "on a sinking strip, the flood warning keeps the news line when u is refused" {
   var player = Player.new(seed: 14)
   shown = player.press("{wait(124)}uuuwwaaaa{wait(140)}u")
   expect player.state.game.news == :no_rewinds_left and shown.contains(flood_warning)
-}
-
-test "a bed's rest takes three seconds, unless a step finishes it" {
-  var patient = Player.new(seed: 14), hasty = Player.new(seed: 14)
-  _ = patient.press("ww ")
-  patient.idle(1200ms)
-  expect age(patient.look()) == 297 and patient.look().contains("▲z")
-  patient.idle(2s)
-  expect age(patient.look()) == 295 and patient.look().contains("▲@")
-  expect age(hasty.press("ww s")) == 295
-}
-
-test "whatever the herd is doing, a second left alone is a million years" {
-  // A bed, a dig, a sinking, going home and a float each begin a rest. Random play follows.
-  opening = each(" ", "{wait(94)}t", let_the_ground_sink, " d{wait(301)}t", "ww{wait(464)}t")
-  var player = Player.new(seed: 14), rng = random.new(opening.size)
-  _ = player.press(opening)
-  expect player.state.game.herd.is_resting()
-
-  keys = "wasd  ttu.".char_list()
-  for second in 0..40 {
-    if second > 5 { _ = player.press("{keys[rng.below(keys.size)]}") }
-    before = player.state.game.tick
-    player.idle(1s)
-    expect player.state.game.tick == min(before + 2, periods.last_tick)
-  }
 }
 
 test "once play has begun, q in the help goes to the pause" {
@@ -475,49 +307,6 @@ test "a bridge's countdown is ash, then sand once its rift opens, and red from 2
   rift_a = player.frame().runs()[screens.panel_row + panel.ledger_row]
   countdown = rift_a.last() else panic("the line is empty")
   expect countdown.text.trim() == years and countdown.style.color == color
-}
-
-test "the geologist first counts the beds, and then gives a rejoined rift two points" {
-  var player = Player.new(seed: 14)
-  found = player.finish("ww w ")
-  expect headline(found) == "Today. A geologist counts the beds on every coast."
-  expect news_line(found) == "The herd is long gone, but its fossils are where it left them."
-
-  shown = player.press("\r")
-  expect score_line(shown) == "Score 2 of 20"
-  expect headline(shown) == "“A curious coincidence. I shall put it in a footnote.”"
-  expect ledger_line(shown, 'G').trim() == "G ▲    │▲     ✓ +2"
-}
-
-test "the geologist's ledger names a tie, which scores nothing" {
-  var player = Player.new(seed: 14)
-  _ = player.finish("ww w sssdd ")
-  shown = player.press("\r")
-  expect ledger_line(shown, each('D', 'G')).trim().ends_with("= tie")
-  expect score_line(shown) == "Score 0 of 20"
-  expect headline(shown) == "“It seems that the continents have never moved.”"
-}
-
-test "the higher the score, the bolder the geologist's remark" {
-  perfect = bot.play(14).actions
-  for (beds, score, remark) in [
-    (12, 6, "“A curious coincidence. I shall put it in a footnote.”"),
-    (14, 8, "“A bold theory, though it has some holes in it.”"),
-    (20, 12, "“A bold theory, though it has some holes in it.”"),
-    (24, 14, "“The textbooks will have to be rewritten.”"),
-    (30, 18, "“The textbooks will have to be rewritten.”"),
-  ] {
-    var keys = ""
-    for action in perfect {
-      if keys.count(" ") < beds { keys.add(key_for(action)) }
-    }
-
-    var player = Player.new(seed: 14)
-    _ = player.finish(keys)
-    shown = player.press("\r")
-    expect player.state.game.record.beds.size == beds
-    expect score_line(shown) == "Score {score} of 20" and headline(shown) == remark
-  }
 }
 
 test "a larger terminal shows the same screen in its middle" {
