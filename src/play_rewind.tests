@@ -2,7 +2,7 @@
 import ./grid
 import ./periods
 import ./players { Player, let_the_ground_sink, wait, walk_onto_a_strip }
-import ./screens { age, flood_warning, ledger_line, news_row, rewinds_left }
+import ./screens { age, flood_warning, ledger_line, news_line, rewinds_left }
 
 fn age_and_rewinds(screen: Str) -> (Int?, Int?) { (age(screen), rewinds_left(screen)) }
 
@@ -93,7 +93,7 @@ test "u saves a herd that was swept ashore, and the flood warning keeps the news
 
   back = player.press("u")
   current = copy player.state.game
-  expect age_and_rewinds(back) == (181, 2) and back.lines()[news_row].contains(flood_warning)
+  expect age_and_rewinds(back) == (181, 2) and news_line(back).contains(flood_warning)
   expect current.terrain.get(current.herd.leader) is some(:bridge(_))
     and not current.herd.is_resting()
 
