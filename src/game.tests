@@ -1,7 +1,18 @@
+// talents.tests and rewind.tests use the helpers here too.
 import codec
-import random
+import random { Rng }
 import sha256
 import ./bot
+
+fn game_at(tick: Tick, seed: Int = 14) -> Game {
+  var game = Game.new(seed)
+  game.wait_until(tick)
+  game
+}
+
+fn Game.play(edit self, actions: [Action]) {
+  for action in actions { @act(action) }
+}
 
 fn Game.wait_until(edit self, tick: Int) {
   while @tick < tick { @act(:wait) }
@@ -11,6 +22,16 @@ fn Game.put_herd_on(edit self, is_wanted: fn(world.Ground) -> Bool) {
   tile = grid.all_points().first_where(at => @terrain.get(at) is some(ground) and is_wanted(ground))
   @herd = Herd.new(tile else panic("there's no such ground"))
 }
+
+// Each of `others` has one chance in twenty, and otherwise it's a step. The fingerprints depend on
+// just how this draws its numbers.
+fn random_action(edit rng: Rng, others: [Action]) -> Action {
+  others.get(rng.below(20)) else Action.walk(Direction.all[rng.below(4)])
+}
+
+const beds_and_waits: List<Action> = [:leave_bed, :wait]
+const beds_and_talents: List<Action> = [:leave_bed, :use_talent, :use_talent, :use_talent]
+const only_waits: List<Action> = List.filled(20, Action.wait)
 
 // No play leads to this game. Its next tick panics, since there's no such island.
 pub fn broken() -> Game {
@@ -132,11 +153,7 @@ test "on a random walk, the herd stays dry and each bed stays on its own ground"
   seed = each(0..12)
   var game = Game.new(seed), rng = random.new(seed)
   while not game.is_over() {
-    game.act(match rng.below(20) {
-      0 => :leave_bed
-      1 => :wait
-      else => :walk(Direction.all[rng.below(4)])
-    })
+    game.act(random_action(edit rng, beds_and_waits))
 
     expect game.herd.followers.all(tile => game.terrain.get(tile) is not none)
     for bed in game.record.beds {
@@ -209,11 +226,7 @@ test "a simple plan rejoins most coasts" { expect bot.play(each(0..4)).game.surv
 fn fingerprint(seed: Int) -> Text {
   var game = Game.new(seed), rng = random.new(seed), story = ""
   while not game.is_over() {
-    game.act(match rng.below(20) {
-      0 => :leave_bed
-      1 => :wait
-      else => :walk(Direction.all[rng.below(4)])
-    })
+    game.act(random_action(edit rng, beds_and_waits))
 
     // The fingerprints were recorded from just this wording.
     Herd { leader, followers, faces_west, rest } = game.herd

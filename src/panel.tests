@@ -1,6 +1,6 @@
 import ./game { Action }
 
-// In world 1 the herd starts two steps from rift H, and two from rift C.
+// In world 1 the herd starts two steps from rift H, whose far coast is three steps from rift D.
 const across_h: List<Action> = [:walk(:south), :walk(:south), :leave_bed, :walk(:south), :leave_bed]
 const on_to_d: List<Action> = [:walk(:east), :walk(:east), :walk(:east), :leave_bed]
 

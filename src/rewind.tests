@@ -1,15 +1,5 @@
 import random
 
-fn game_at(tick: Tick) -> Game {
-  var game = Game.new(14)
-  game.wait_until(tick)
-  game
-}
-
-fn Game.play(edit self, actions: [Action]) {
-  for action in actions { @act(action) }
-}
-
 test "u cuts a rest short, and the bed stays" {
   var game = game_at(20)
   game.play([:walk(:east), :leave_bed])
@@ -142,13 +132,8 @@ test "in random play, u brings back the ground and the herd as they were, and no
   while presses < 5 and not game.is_over() {
     copies[game.tick] = game
     if game.tick < max(from, 1) or rng.below(8) > 0 {
-      game.act(match rng.below(20) {
-        _ if game.herd.is_resting() => :wait
-        0 => :leave_bed
-        1..=3 => :use_talent
-        else => :walk(Direction.all[rng.below(4)])
-      })
-
+      others = if game.herd.is_resting() { only_waits } else { beds_and_talents }
+      game.act(random_action(edit rng, others))
       continue
     }
 

@@ -1,27 +1,21 @@
 import random
 
-fn game_at(tick: Tick, seed: Int = 14) -> Game {
-  var game = Game.new(seed)
-  game.wait_until(tick)
-  game
-}
-
 test "a refused step isn't one of the ten, and a second t doesn't bring more" {
   var game = game_at(0)
   game.put_herd_on(_ => true)
-  for action in [Action.use_talent, :walk(:north), :walk(:south), :use_talent] { game.act(action) }
+  game.play([:use_talent, :walk(:north), :walk(:south), :use_talent])
   expect game.talent() == :free_steps(9) and game.talents_used() == 1 and game.tick == 0
 }
 
 test "beds and waiting cost a basking herd what they always did" {
   var game = game_at(0)
-  for action in [Action.use_talent, :wait, :leave_bed, :walk(:east)] { game.act(action) }
+  game.play([:use_talent, :wait, :leave_bed, :walk(:east)])
   expect game.talent() == :free_steps(9) and game.tick == 7
 }
 
 test "a step isn't free after a rest that outlasts the Permian" {
   var game = game_at(90)
-  for action in [Action.use_talent, :leave_bed, :walk(:east)] { game.act(action) }
+  game.play([:use_talent, :leave_bed, :walk(:east)])
   expect game.talent() == :unused and game.tick == 97
 }
 
@@ -38,7 +32,7 @@ test "followers that share a tile leave one bed there, and the leader's comes fi
 
 test "a follower on a bridge leaves no bed, and one beyond it leaves a bed on its own plate" {
   var game = game_at(94)
-  for way in [Direction.north, :north] { game.act(:walk(way)) }
+  game.play([:walk(:north), :walk(:north)])
   while game.terrain.get(game.herd.followers[0]) is not some(:bridge(_)) { game.act(:walk(:west)) }
   game.act(:use_talent)
   [leader, second, third] = game.record.beds.map(bed => bed.plate) else panic("there aren't three")
@@ -181,11 +175,7 @@ test "a herd that keeps trying its talent gets at most one in each period, and s
   seed = each(0..12)
   var game = Game.new(seed), rng = random.new(seed), used_in = List<Period>()
   while not game.is_over() {
-    game.act(match rng.below(20) {
-      0 => :leave_bed
-      1..=3 => :use_talent
-      else => :walk(Direction.all[rng.below(4)])
-    })
+    game.act(random_action(edit rng, beds_and_talents))
 
     if game.talent() is not :unused { _ = used_in.push_unique(game.period()) }
     expect game.talents_used() == used_in.size
@@ -200,7 +190,7 @@ test "t only finishes a rest that reaches the next period, but works after one t
   var game = game_at(0)
 
   // The herd has a home, and stands beside it on a coast.
-  for action in [Action.walk(:north), :leave_bed, :walk(:north)] { game.act(action) }
+  game.play([:walk(:north), :leave_bed, :walk(:north)])
   next_period = each(94, 196, 308, 466)
   overrun = each(-1, 0, 5)
   game.wait_until(next_period + overrun - 6)
