@@ -23,6 +23,8 @@ pub fn App.act(edit self, action: Action) {
   if @game.is_over() { @stage = :over(Ending.new(@game)) }
 }
 
+pub fn App.rewind(edit self) { @game.rewind() }
+
 pub fn App.end_early(edit self) {
   @game.wait_to_the_end()
   @stage = :over(Ending.new(@game))

@@ -11,6 +11,9 @@ const shortest_life = 110
 const longest_life = 220
 const ticks_between_strips = 20
 
+// A strip is awash for this many ticks before it sinks.
+const ticks_awash = 14
+
 // Every bridge is gone by the end of the Cretaceous.
 const latest_sinking = 466
 
@@ -27,6 +30,8 @@ pub fn Bridge.gone_at(self) -> Int {
 
   @sinks[@spine()]
 }
+
+pub fn is_awash(sinks: Int, tick: Tick) -> Bool { sinks - tick <= ticks_awash }
 
 // Returns none if the rift's plates stay too close for the sea to come between them in time, or if
 // another plate would drift across the spine.

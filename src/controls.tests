@@ -43,7 +43,7 @@ test "any keys at any size lead to a score" {
   }
 
   for _ in 0..60 {
-    player.session.advance(90ms)  // a beat of the ending
+    player.session.advance(ending_beat)
     _ = player.look()
   }
 

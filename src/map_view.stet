@@ -1,14 +1,12 @@
 // Draws the map. A tile is two cells wide, which makes it about square.
 import extra/tui { Frame, Style }
+import ./bridges
 import ./game { Game }
 import ./grid { Direction, Point }
 import ./palette
-import ./periods { Period }
+import ./periods { Period, Tick }
 
 pub const width = 2 * grid.columns
-
-// A strip of bridge is awash for this many ticks before it sinks.
-pub const warning_ticks = 14
 
 pub const bridge_style = Style { color: palette.sand, background: palette.mud }
 pub const island_style = Style { color: palette.palm, background: palette.sand }
@@ -30,7 +28,7 @@ pub fn draw(current: Game) -> Frame {
   for tile in grid.all_points() {
     match current.terrain.get(tile) {
       some(:plate(number, spot)) => draw_spot(edit frame, tile, current, number, spot)
-      some(:bridge(sinks)) => draw_bridge(edit frame, tile, sinks - current.tick)
+      some(:bridge(sinks)) => draw_bridge(edit frame, tile, sinks, current.tick)
       some(:island(_)) => put_tile(edit frame, tile, "♣ ", island_style)
       none => {}
     }
@@ -77,12 +75,12 @@ pub fn draw_spot(
   }
 }
 
-fn draw_bridge(edit frame: Frame, tile: Point, ticks_left: Int) {
-  if ticks_left > warning_ticks {
-    put_tile(edit frame, tile, "░░", bridge_style)
-  } else {
-    background = if ticks_left % 2 == 0 { palette.mud } else { palette.wave }
+fn draw_bridge(edit frame: Frame, tile: Point, sinks: Int, tick: Tick) {
+  if bridges.is_awash(sinks, tick) {
+    background = if (sinks - tick) % 2 == 0 { palette.mud } else { palette.wave }
     put_tile(edit frame, tile, "≈≈", Style { color: palette.foam, background })
+  } else {
+    put_tile(edit frame, tile, "░░", bridge_style)
   }
 }
 
