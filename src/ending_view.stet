@@ -6,6 +6,7 @@ import ./grid { Layer, Point }
 import ./map_view { rift_letter }
 import ./palette
 import ./panel
+import ./pangaea { rift_of }
 import ./portraits
 import ./survey { Verdict }
 
@@ -55,9 +56,9 @@ pub fn draw_panel(finished: Game, scene: Ending) -> Frame {
   frame.put(0, 7, "Talents used: {finished.talents_used()}", palette.ink(palette.ash))
   frame.put(0, panel.ledger_row - 1, "rift  beds", palette.ink(palette.ash))
   for rift in 0..finished.earth.map.rifts.size {
-    is_marked = not scene.is_done() and joined.last_items(2).any(coast => coast / 2 == rift)
+    is_marked = not scene.is_done() and joined.last_items(2).any(coast => rift_of(coast) == rift)
     panel.draw_rift(edit frame, finished, scene.findings, rift, is_marked)
-    if scene.is_done() or joined.any(coast => coast / 2 == rift) {
+    if scene.is_done() or joined.any(coast => rift_of(coast) == rift) {
       verdict = scene.findings.rift_verdict(rift)
       (glyph, color) = panel.sign(verdict)
       frame.append(" {glyph}{note(verdict)}", palette.ink(color, bold: true))
@@ -112,7 +113,7 @@ pub fn caption(finished: Game, scene: Ending) -> Text {
 
 fn coast_name(finished: Game, coast: Size) -> Text {
   map = finished.earth.map
-  "{map.plates[map.coast(coast).plate].name}'s coast {rift_letter(coast / 2)}"
+  "{map.plates[map.coast(coast).plate].name}'s coast {rift_letter(rift_of(coast))}"
 }
 
 fn summary(scene: Ending) -> Text {

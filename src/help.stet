@@ -24,6 +24,9 @@ const lessons: List<Lesson> = [
   Lesson { first: [:permian], second: [:triassic], verdict: :rejoined, moral: "Another period" },
 ]
 
+// The plates on either side of a lesson's two rifts, which give each coast a color of its own.
+const lesson_plates: [(Size, Size); 2] = [(0, 1), (2, 3)]
+
 table talent_lines(period: Period) -> [Str; 2] {
   :permian    => ["Their next ten steps take no time.", "The clock still runs by itself."]
   :triassic   => [
@@ -169,10 +172,11 @@ fn draw_lesson(edit frame: Frame, column: Int, row: Int, lesson: Lesson) {
   (glyph, color) = panel.sign(lesson.verdict)
   frame.put(column, row, lesson.moral, palette.ink(color))
   for rift, beds in [lesson.first, lesson.second] {
+    (near_plate, far_plate) = lesson_plates[rift]
     frame.put(column, row + 1 + rift, "{map_view.rift_letter(rift)} ", palette.ink())
-    panel.draw_beds(edit frame, beds, 2 * rift)
+    panel.draw_beds(edit frame, beds, near_plate)
     frame.append("│", palette.ink(palette.ash))
-    panel.draw_beds(edit frame, beds, 2 * rift + 1)
+    panel.draw_beds(edit frame, beds, far_plate)
     frame.append(" {glyph}", palette.ink(color, bold: true))
   }
 }

@@ -4,6 +4,7 @@ import ./bridges
 import ./game { Game }
 import ./grid { Direction, Point }
 import ./palette
+import ./pangaea { rift_of }
 import ./periods { Period, Tick }
 
 pub const width = 2 * grid.columns
@@ -68,7 +69,7 @@ pub fn draw_spot(
     put_tile(edit frame, tile, "{bed.period.mark} ", style)
   } else if current.earth.map.coast_at(spot) is some(coast) {
     style = Style { color: palette.bone, background: tint.brighter() }
-    put_tile(edit frame, tile, "{rift_letter(coast / 2)} ", style)
+    put_tile(edit frame, tile, "{rift_letter(rift_of(coast))} ", style)
   } else {
     style = Style { color: tint.lighter(40), background: tint.color() }
     put_tile(edit frame, tile, ground_textures[scatter(spot) % ground_textures.size], style)

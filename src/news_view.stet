@@ -2,6 +2,7 @@
 import ./bridges
 import ./game { Game }
 import ./map_view { rift_letter }
+import ./pangaea { rift_of }
 
 pub fn text(current: Game) -> Text {
   // The herd hides the ≈≈ that it stands on.
@@ -18,7 +19,7 @@ pub fn text(current: Game) -> Text {
     :island_adrift(rift) =>
       "The sea has closed over rift {rift_letter(rift)}, but an island drifts there. Ride it!"
     :swept_ashore => "The ground sinks under the herd! It takes an age to struggle ashore."
-    :bed_left(some(coast)) => "The herd leaves a bed beside rift {rift_letter(coast / 2)}."
+    :bed_left(some(coast)) => "The herd leaves a bed beside rift {rift_letter(rift_of(coast))}."
     :bed_left(none) => "The herd leaves a bed inland, where no geologist will look."
     :sea_in_the_way => "Stout reptiles don't swim."
     :bed_already_here => "There's a bed here already. Move along the coast."

@@ -5,6 +5,7 @@ import ./geologist { Counts }
 import ./grid
 import ./map_view
 import ./palette
+import ./pangaea { rift_of }
 import ./periods { Period }
 import ./portraits
 import ./survey { Survey, Verdict }
@@ -42,7 +43,7 @@ pub fn draw(current: Game) -> Frame {
   findings = current.survey()
   frame.put(0, ledger_row - 1, "rift  beds   bridge", palette.ink(palette.ash))
   for rift in 0..current.earth.map.rifts.size {
-    is_underfoot = current.coast_underfoot() is some(coast) and coast / 2 == rift
+    is_underfoot = current.coast_underfoot() is some(coast) and rift_of(coast) == rift
     draw_rift(edit frame, current, findings, rift, is_underfoot)
     (glyph, color) = sign(findings.rift_verdict(rift))
     frame.append(" {glyph}", palette.ink(color, bold: true))
@@ -85,13 +86,10 @@ pub fn draw_rift(edit frame: Frame, current: Game, findings: Survey, rift: Size,
 
   frame.put(0, ledger_row + rift, "{map_view.rift_letter(rift)}", letter)
   frame.append(if is_marked { "▸" } else { " " }, palette.ink())
-  draw_beds(edit frame, listed(findings.counts[2 * rift]), current.earth.map.coast(2 * rift).plate)
+  [near, far] = pangaea.coasts_of(rift)
+  draw_beds(edit frame, listed(findings.counts[near]), current.earth.map.coast(near).plate)
   frame.append("│", palette.ink(palette.ash))
-  draw_beds(
-    edit frame,
-    listed(findings.counts[2 * rift + 1]),
-    current.earth.map.coast(2 * rift + 1).plate,
-  )
+  draw_beds(edit frame, listed(findings.counts[far]), current.earth.map.coast(far).plate)
 }
 
 fn listed(counts: Counts) -> List<Period> {
@@ -162,9 +160,9 @@ fn draw_countdown(edit frame: Frame, row: Int, current: Game, rift: Size) {
 
 // What would become of this coast if the geologist came now.
 fn prospect(findings: Survey, coast: Size) -> Text {
-  name = map_view.rift_letter(coast / 2)
-  if findings.partners[coast] is some(partner) and partner / 2 != coast / 2 {
-    return "{name} is taken for {map_view.rift_letter(partner / 2)}!"
+  name = map_view.rift_letter(rift_of(coast))
+  if findings.partners[coast] is some(partner) and rift_of(partner) != rift_of(coast) {
+    return "{name} is taken for {map_view.rift_letter(rift_of(partner))}!"
   }
 
   match findings.verdict(coast) {

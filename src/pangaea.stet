@@ -54,16 +54,28 @@ pub spec fn share_no_spot(plates: [Plate]) -> Bool {
   }
 }
 
-// Coasts are numbered rift by rift, so that rift r has coasts 2r and 2r + 1.
-pub fn Pangaea.coast(self, number: Size) -> read Coast { @rifts[number / 2].coasts[number % 2] }
+// Coasts are numbered rift by rift, so that rift r has coasts 2r and 2r + 1. Other modules' code
+// asks the functions here. Claims and tests do their own sums, so that they check these too.
+pub fn coasts_of(rift: Size) -> [Size; 2] { [2 * rift, 2 * rift + 1] }
+
+pub fn rift_of(coast: Size) -> Size { coast / 2 }
+
+// 0 for a rift's first coast, and 1 for its second.
+pub fn side_of(coast: Size) -> Size { coast % 2 }
 
 // The coast on the other side of the same rift.
-pub fn coast_across(number: Size) -> Size {
-  if number % 2 == 0 { number + 1 } else { number - 1 }
+pub fn coast_across(coast: Size) -> Size {
+  if side_of(coast) == 0 { coast + 1 } else { coast - 1 }
+}
+
+pub fn Pangaea.coast_count(self) -> Size { 2 * @rifts.size }
+
+pub fn Pangaea.coast(self, number: Size) -> read Coast {
+  @rifts[rift_of(number)].coasts[side_of(number)]
 }
 
 pub fn Pangaea.coast_at(self, spot: Point) -> Size? {
-  for number in 0..2 * @rifts.size {
+  for number in 0..@coast_count() {
     if @coast(number).spots.has(spot) { return number }
   }
 

@@ -45,9 +45,9 @@ pub fn plan(map: Pangaea, today: [Point], findings: Survey) -> List<Join> {
 
 // A spot in the middle of a coast, and the tile just off it.
 fn landmark(map: Pangaea, coast: Size) -> (Point, Point) {
-  seams = map.rifts[coast / 2].seams
+  seams = map.rifts[pangaea.rift_of(coast)].seams
   (near, far) = seams[seams.size / 2]
-  if coast % 2 == 0 { (near, far) } else { (far, near) }
+  if pangaea.side_of(coast) == 0 { (near, far) } else { (far, near) }
 }
 
 fn slide(edit shifts: List<Point>, groups: [Size], group: Size, by: Point) {

@@ -13,7 +13,7 @@ pub type Survey { pub readonly counts: List<Counts>, pub readonly partners: Part
 pub fn Survey.new(map: Pangaea, beds: [Bed]) -> Survey {
   claim result.is_count_of(map, beds)
 
-  counts = List.filled_by(2 * map.rifts.size, number => count_beds(map.coast(number), beds))
+  counts = List.filled_by(map.coast_count(), number => count_beds(map.coast(number), beds))
   Survey { counts, partners: geologist.join_coasts(counts) }
 }
 
@@ -41,9 +41,10 @@ pub fn Survey.verdict(self, coast: Size) -> Verdict {
 
 // The worse news of a rift's two coasts, where there's any.
 pub fn Survey.rift_verdict(self, rift: Size) -> Verdict {
-  require 2 * rift + 1 < @partners.size
+  require pangaea.coasts_of(rift)[1] < @partners.size
 
-  match (@verdict(2 * rift), @verdict(2 * rift + 1)) {
+  [near, far] = pangaea.coasts_of(rift)
+  match (@verdict(near), @verdict(far)) {
     (:misjoined, _) | (_, :misjoined) => :misjoined
     (:unmatched, other) => other
     (verdict, _) => verdict

@@ -151,7 +151,7 @@ fn Game.float(edit self) {
   }
 
   across = grid.all_points().filter(tile => @coast_on(tile) == pangaea.coast_across(coast))
-  @journey_to(nearest(across, @herd.leader), :floated(coast / 2))
+  @journey_to(nearest(across, @herd.leader), :floated(pangaea.rift_of(coast)))
 }
 
 // A tie goes to the northernmost, and then the westernmost.
