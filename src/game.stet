@@ -200,6 +200,14 @@ fn Game.finish_rest(edit self) {
   }
 }
 
+spec fn Game.is_same_but_for_news(self, before: Game) -> Bool {
+  @tick == before.tick
+    and @herd == before.herd
+    and @record.beds == before.record.beds
+    and @talents == before.talents
+    and @rewinds_left == before.rewinds_left
+}
+
 spec fn Game.lies_on(self, bed: Bed, tile: Point) -> Bool {
   @terrain.get(tile) is some(:plate(plate, spot)) and plate == bed.plate and spot == bed.spot
 }

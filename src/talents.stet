@@ -15,6 +15,12 @@ pub fn Game.talent(self) -> Talent {
   @talents[Int(@period())]
 }
 
+fn Game.set_talent(edit self, left: Talent) {
+  proved require suits(left, @period()) and (@talent() is :unused or has_run_down(@talent(), left))
+
+  @talents[Int(@period())] = left
+}
+
 pub fn Game.talents_used(self) -> Size { @talents.count(talent => talent is not :unused) }
 
 fn Game.use_talent(edit self) {
@@ -59,14 +65,14 @@ fn Game.use_talent(edit self) {
 fn Game.spend_talent(edit self, news: News, left: Talent = :used) {
   proved require @talent() is :unused and left is not :unused and suits(left, @period())
 
-  @talents[Int(@period())] = left
+  @set_talent(left)
   @news = news
 }
 
 // Returns false if the herd has no free step.
 fn Game.use_free_step(edit self) -> Bool {
   :free_steps(left) = @talent() else return false
-  @talents[Int(@period())] = if left > 1 { :free_steps(left - 1) } else { :used }
+  @set_talent(if left > 1 { :free_steps(left - 1) } else { :used })
   true
 }
 
@@ -101,7 +107,7 @@ fn Game.wade(edit self, direction: Direction) {
     return
   }
 
-  @talents[Int(@period())] = :used
+  @set_talent(:used)
   @news = :waded
   @pass_tick(:cross_to(shore))
 }
@@ -184,14 +190,6 @@ spec fn has_run_down(before: Talent, after: Talent) -> Bool {
     (:free_steps(had), :free_steps(left)) => left <= had
     else => after == before or after is :used
   }
-}
-
-spec fn Game.is_same_but_for_news(self, before: Game) -> Bool {
-  @tick == before.tick
-    and @herd == before.herd
-    and @record.beds == before.record.beds
-    and @talents == before.talents
-    and @rewinds_left == before.rewinds_left
 }
 
 spec fn Game.is_wrong_place_for_talent(self) -> Bool {
