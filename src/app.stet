@@ -5,7 +5,7 @@ import ./game { Action, Game }
 // Random worlds have short numbers, which are easy to pass on.
 const random_worlds = 100_000
 
-pub type HelpPage = basics | talents
+pub type HelpPage = basics | further_rules
 
 // The clock runs only while playing. Until play has begun, the help is the title page.
 pub type Stage = reading(page: HelpPage, is_title: Bool) | playing | paused | over(Ending)

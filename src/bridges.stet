@@ -15,7 +15,7 @@ const ticks_between_strips = 20
 const ticks_awash = 14
 
 // Every bridge is gone by the end of the Cretaceous.
-const latest_sinking = 466
+const latest_sinking = periods.end_of(:cretaceous)
 
 // `sinks` has the tick at which each seam's strip goes under.
 pub data Bridge { opens: Int, sinks: List<Int> }

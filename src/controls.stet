@@ -39,7 +39,7 @@ fn is_any_pressed(keys: [tui.Key]) -> Bool { keys.any(key => is_pressed(key)) }
 
 fn read_help(edit state: App, page: HelpPage, is_title: Bool) {
   if is_pressed(:tab) {
-    state.stage = :reading(if page is :basics { :talents } else { :basics }, is_title)
+    state.stage = :reading(if page is :basics { :further_rules } else { :basics }, is_title)
   }
 
   if is_pressed(:char('q')) {

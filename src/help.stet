@@ -52,7 +52,7 @@ pub fn draw(edit frame: Frame, seed: Int, page: HelpPage) {
   frame.put(margin + 57, 0, "World {seed}".pad_start(18), palette.ink(palette.ash))
   match page {
     :basics => draw_basics(edit frame)
-    :talents => {
+    :further_rules => {
       draw_talents(edit frame)
       draw_crowded_coast(edit frame)
       draw_rewind(edit frame)
@@ -76,7 +76,7 @@ fn draw_basics(edit frame: Frame) {
   )
   write(edit frame, 9, "beds that will let a future geologist put the map back together.")
 
-  coast = Style { color: palette.bone, background: palette.plate_tints[0].brighter() }
+  coast = Style { color: palette.bone, background: palette.plate_tints[0].vivid() }
   herd = map_view.leader_style(:permian)
   explain(
     edit frame,

@@ -68,10 +68,10 @@ pub fn draw_spot(
     style = Style { color: palette.fossil(bed.period), background: palette.bone, bold: true }
     put_tile(edit frame, tile, "{bed.period.mark} ", style)
   } else if current.earth.map.coast_at(spot) is some(coast) {
-    style = Style { color: palette.bone, background: tint.brighter() }
+    style = Style { color: palette.bone, background: tint.vivid() }
     put_tile(edit frame, tile, "{rift_letter(rift_of(coast))} ", style)
   } else {
-    style = Style { color: tint.lighter(40), background: tint.color() }
+    style = Style { color: tint.washed_out(40), background: tint.color() }
     put_tile(edit frame, tile, ground_textures[scatter(spot) % ground_textures.size], style)
   }
 }

@@ -35,10 +35,11 @@ pub const plate_tints: [Tint; 6] = [
 
 pub fn Tint.color(self) -> Color { :rgb(@red, @green, @blue) }
 
-pub fn Tint.lighter(self, by: u8) -> Color { :rgb(@red + by, @green + by, @blue + by) }
+// For the specks on the ground. It adds white, which weakens the hue.
+pub fn Tint.washed_out(self, by: u8) -> Color { :rgb(@red + by, @green + by, @blue + by) }
 
-// For coasts. Unlike `lighter`, this keeps the hue as strong as it was.
-pub fn Tint.brighter(self) -> Color {
+// For coasts. Unlike `washed_out`, this keeps the hue as strong as it was.
+pub fn Tint.vivid(self) -> Color {
   :rgb(@red + @red / 4, @green + @green / 4, @blue + @blue / 4)
 }
 
