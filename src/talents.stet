@@ -157,6 +157,7 @@ fn Game.float(edit self) {
   }
 
   across = grid.all_points().filter(tile => @coast_on(tile) == pangaea.coast_across(coast))
+  prove every tile: Point { across.has(tile) == @is_across(coast, tile) }
   @journey_to(nearest(across, @herd.leader), :floated(pangaea.rift_of(coast)))
 }
 
@@ -169,6 +170,7 @@ fn nearest(tiles: [Point], from: Point) -> Point {
 
 fn Game.journey_to(edit self, tile: Point, news: News) {
   proved require @talent() is :unused and @terrain.get(tile) is some(:plate(_, _))
+  claim @herd.leader == tile and @rests_from_journey()
 
   @herd.cross_to(tile)
   @herd.rest_for(ticks_after_journey)
