@@ -190,6 +190,7 @@ pub fn Game.act(edit self, action: Action) {
 fn Game.finish_rest(edit self) {
   claim @tick == min(old @tick + (old @herd).rest_left(), last_tick)
   claim @herd.rest is none or @tick == last_tick
+  claim @talents == old @talents
 
   while @herd.is_resting() and not @is_over() {
     invariant @tick + @herd.rest_left() == old @tick + (old @herd).rest_left()
@@ -252,6 +253,9 @@ fn Game.walk(edit self, direction: Direction) {
       @tick == old @tick + 1
     }
   }
+
+  // A step sets off no talent.
+  claim every at in 0..5 { old @talents[at] is not :unused or @talents[at] is :unused }
 
   tile = @herd.leader.plus(direction.shift)
   if @terrain.get(tile) is none {

@@ -25,7 +25,11 @@ pub fn Herd.new(at: Point) -> Herd {
 
 pub fn Herd.is_resting(self) -> Bool { @rest is not none }
 
-pub fn Herd.rest_for(edit self, ticks: Size) { @rest = Rest { ticks_left: ticks } }
+pub fn Herd.rest_for(edit self, ticks: Size) {
+  proved require ticks > 0
+
+  @rest = Rest { ticks_left: ticks }
+}
 
 // Takes a tick off the rest, if there is one.
 pub fn Herd.count_down_rest(edit self) {
