@@ -50,6 +50,17 @@ test "the geologist first counts the beds, and then gives a rejoined rift two po
   expect ledger_line(shown, 'G').trim() == "G ▲    │▲     ✓ +2"
 }
 
+test "the example in README.md scores 2, even for a player who takes 15 seconds over it" {
+  var player = Player.at_title()
+  (keys, slow_key) = ("\rww w ", each(1..6))
+  _ = player.press(keys[..slow_key])
+  player.idle(15s)
+  _ = player.finish(keys[slow_key..])
+  shown = player.press("\r")
+  expect score_line(shown) == "Score 2 of 20"
+  expect ledger_line(shown, 'G').trim() == "G ▲    │▲     ✓ +2"
+}
+
 test "at the end, the geologist shows each join and then the score" {
   var player = Player.new()
   expect player.finish("ss s ").contains("Score 0 of 20")
